@@ -1,0 +1,49 @@
+// The village green: all the state that the players share. Nothing here waits.
+import server/saved_state
+import server/store
+
+const max_news = 1_000  // A listener who falls further behind than this misses the oldest lines.
+
+pub type Green {
+  // What everyone has been told, numbered from 0. Each connection follows it at its own pace.
+  news: store.Table<Int, Text, store.Unsaved> = store.Table(),
+}
+
+pub Green is store.Tables
+
+pub Green is saved_state.Stored {
+  fn rules(_before: Green, _after: Green, edit _tx: saved_state.Tx) {}
+}
+
+pub const database = saved_state.Database<Green>.new()
+
+pub fn Green.new() -> Green { Green {} }
+
+// ## News
+
+// Returns the number that the next piece of news will have.
+pub fn Green.news_end(self) -> Int {
+  var newest_first = @news.all().reversed()
+  newest = newest_first.next() else return 0
+  newest.key() + 1
+}
+
+pub fn Green.has_news(self, first: Int) -> Bool { @news_end() > first }
+
+// Tells the whole green.
+pub fn Green.announce(edit self, line: Str) {
+  number = @news_end()
+  @news.insert(number, line)
+  @news.remove(number - max_news)
+}
+
+// Returns the lines from the one numbered `first` on, ready to send.
+pub fn Green.news_from(self, first: Int) -> Text {
+  var text = ""
+  if first < @news_end() and not @news.has(first) {
+    text.add("(You were daydreaming, and missed some of what happened.)\n")
+  }
+
+  for line in @news.all().from(first).values() { text.add("{line}\n") }
+  text
+}
