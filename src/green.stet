@@ -1,10 +1,19 @@
 // The village green: all the state that the players share. Nothing here waits.
 import server/saved_state
 import server/store
+import ./names
+import ./refusal { Refusal }
 
 const max_news = 1_000  // A listener who falls further behind than this misses the oldest lines.
 
+// One connection's stay on the green.
+pub type VisitId = distinct u64
+
+pub data Visitor { name: Text }
+
 pub type Green {
+  pub readonly visitors: store.Table<VisitId, Visitor, store.Unsaved> = store.Table(),
+
   // What everyone has been told, numbered from 0. Each connection follows it at its own pace.
   news: store.Table<Int, Text, store.Unsaved> = store.Table(),
 }
@@ -18,6 +27,23 @@ pub Green is saved_state.Stored {
 pub const database = saved_state.Database<Green>.new()
 
 pub fn Green.new() -> Green { Green {} }
+
+// ## Visitors
+
+pub fn Green.visitor(self, visit: VisitId) -> Visitor {
+  @visitors.get(visit) else panic("a connection acts only between arriving and leaving")
+}
+
+pub fn Green.visitor_named(self, name: Str) -> Visitor? {
+  @visitors.all().values().first_where(visitor => names.same(visitor.name, name))
+}
+
+pub fn Green.add_visitor(edit self, visit: VisitId, name: Str) fails Refusal {
+  if @visitor_named(name) is not none { fail Refusal.name_taken }
+  @visitors.insert(visit, Visitor { name })
+}
+
+pub fn Green.remove_visitor(edit self, visit: VisitId) { @visitors.remove(visit) }
 
 // ## News
 

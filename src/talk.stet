@@ -1,42 +1,117 @@
 // Handles one connection. A player hears of a change only once it's safely on disk.
+import error
 import net
+import tasks
 import unicode
-import server/listener
+import server/listener { Connection }
 import server/rules
-import ./green { database }
+import ./actions
+import ./commands
+import ./green { database, Green, VisitId }
+import ./refusal { Refusal }
+import ./views
 
 const max_line_size = 500
+const time_to_give_name = 5m
 
 pub const options: listener.Options = listener.Options {
   max_connections: 256,
-  idle_timeout: forever,  // A visitor may only listen. TCP keepalive drops a dead one.
+  idle_timeout: time_to_give_name,
   shutdown_timeout: 4s,
 }
 
-pub fn handle_connection(edit connection: listener.Connection) {
-  var heard = database.state().news_end()
+// However the connection ends, even in a panic, its Visit is dropped, and the visitor leaves.
+unique type Visit { id: VisitId } cleanup leave(id)
+
+// This keeps trying while the disk is failing, or the visitor's name would never come free.
+fn leave(visit: VisitId) {
   loop {
-    catch_up(edit connection, edit heard)
+    database.change(rules.no_caller(), (green, _) => actions.leave(edit green, visit)) catch e {
+      Log.line("can't save a departure: {e}")
+      if tasks.sleep(5s) is :woke { continue }
+    }
+
+    return
+  }
+}
+
+pub fn handle_connection(edit connection: Connection) {
+  visit = Visit { id: VisitId(Random.bytes(8).le64(0) else panic("there are eight bytes")) }
+  connection.send(views.greeting)
+  var heard = arrive(edit connection, visit.id) else return
+  connection.idle_timeout = forever  // A visitor may only listen. TCP keepalive drops a dead one.
+  loop {
+    send_news(edit connection, database.state(), edit heard)
     line = read_line_or_news(edit connection, heard) else continue
-    database.change(
-      rules.no_caller(),
-      (green, _) => green.announce("Someone says: {line}"),
-    ) catch e {
-      Log.line("can't save a change: {e}")
+    if line.is_empty() { continue }
+    command = commands.parse(line) catch refusal {
+      connection.send("{refusal.message()}\n")
+      continue
+    }
+
+    match command {
+      :view(view) => {
+        // The news comes first, so that the view never shows what the player hasn't heard of.
+        green = database.state()
+        reply = views.show(green, view)
+        send_news(edit connection, green, edit heard)
+        connection.send(reply)
+      }
+      :act(action) => database.change(rules.no_caller(), (green, _) => {
+        actions.perform(edit green, visit.id, action)
+      }) catch e {
+        connection.send(explain(e))
+      }
+      :quit => return connection.send("The music fades behind you.\n")
     }
   }
 }
 
+// Asks for a name until one will do. Returns the number of the first news that the visitor should
+// hear, or none if they couldn't be let in.
+fn arrive(edit connection: Connection, visit: VisitId) -> Int? {
+  loop {
+    connection.send("What's your name?\n")
+    connection.mark_idle()
+    name = printable(connection.read_line(max_line_size)) else ""
+    return database.change(rules.no_caller(), (green, _) => {
+      first_news = green.news_end()
+      actions.arrive(edit green, visit, name)
+      first_news
+    }) catch e {
+      match e {
+        Refusal(refusal) => {
+          connection.send("{refusal.message()}\n")
+          continue
+        }
+        error.Error(failure) => {
+          connection.send(explain(failure))
+          return none
+        }
+      }
+    }
+  }
+}
+
+// Logs a change that the store couldn't save, and returns what to tell the player.
+fn explain(failure: error.Error) -> Text {
+  Log.line("can't save a change: {failure}")
+  if failure.had_no_effect() {
+    "The music falters: the server couldn't save that, so nothing happened.\n"
+  } else {
+    "The music falters: the server may not have saved that. Look before you try again.\n"
+  }
+}
+
 // Sends the news from number `heard` on.
-fn catch_up(edit connection: listener.Connection, edit heard: Int) {
-  green = database.state()
+fn send_news(edit connection: Connection, green: Green, edit heard: Int) {
   news = green.news_from(heard)
   heard = green.news_end()
   connection.send(news)
 }
 
 // Returns none if there's news to send first, or if the line couldn't be used.
-fn read_line_or_news(edit connection: listener.Connection, heard: Int) -> Text? {
+fn read_line_or_news(edit connection: Connection, heard: Int) -> Text? {
   news = database.watch(green => green.has_news(heard)) catch _ { fail listener.EndReason.aborted }
   connection.mark_idle()
   line = try (connection.read_line_or(
