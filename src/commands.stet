@@ -1,5 +1,6 @@
 // Parses a player's line.
 import ./refusal { Refusal }
+import ./ring { Pass, Ribbon, Side }
 
 pub type Command = view(View) | act(Action) | quit
 
@@ -7,7 +8,11 @@ pub type Command = view(View) | act(Action) | quit
 pub type View = help | who
 
 // These change the green.
-pub type Action = say(Text)
+pub type Action = say(Text) | take_ribbon(Ribbon?) | drop_ribbon | dance(Move)
+
+// A step as a player words it. The neighbor to pass is given by their side, name or ribbon.
+pub data Move { pass: Pass, neighbor: Neighbor }
+pub type Neighbor = on(Side) | called(Text)
 
 pub fn parse(line: Str) -> Command fails Refusal {
   (verb, after_verb) = line.cut(' ')
@@ -16,8 +21,35 @@ pub fn parse(line: Str) -> Command fails Refusal {
     "help" | "?" => :view(:help)
     "who" => :view(:who)
     "say" => :act(:say(some_words(rest, "say Lovely day for it")))
+    "take" => :act(:take_ribbon(parse_ribbon(rest)))
+    "drop" => :act(:drop_ribbon)
+    "over" | "under" => {
+      :act(:dance(parse_move(line.words().list()) else fail Refusal.usage("{verb} left")))
+    }
     "quit" => :quit
     else => fail Refusal.unknown_command
+  }
+}
+
+// Returns none if any ribbon will do.
+fn parse_ribbon(text: Str) -> Ribbon? fails Refusal {
+  match text.words().filter(word => word != "the" and word != "ribbon") {
+    [] => none
+    ["a"] if text.ends_with("ribbon") => none
+    [word] if ring.ribbon_called(word) is some(ribbon) => ribbon
+    else => fail Refusal.usage("take, take gold or take G")
+  }
+}
+
+fn parse_move(words: [Str]) -> Move? {
+  [pass, neighbor] = words else return none
+  Move {
+    pass: try Pass.from_name(pass.lower_ascii()),
+    neighbor: if Side.from_name(neighbor.lower_ascii()) is some(side) {
+      :on(side)
+    } else {
+      :called(neighbor)
+    },
   }
 }
 
@@ -29,3 +61,8 @@ fn some_words(text: Str, example: Str) -> Text fails Refusal {
 expect parse("SAY  Hello there") == :act(:say("Hello there"))
 expect parse("say") fails :usage(_)
 expect parse("waltz") fails :unknown_command
+expect parse(each("take", "take a ribbon")) == :act(:take_ribbon(none))
+expect parse(each("take a", "take Amber", "take the amber ribbon")) == :act(:take_ribbon(:amber))
+expect parse("Over LEFT") == :act(:dance(Move { pass: :over, neighbor: :on(:left) }))
+expect parse("under Bob") == :act(:dance(Move { pass: :under, neighbor: :called("Bob") }))
+expect parse(each("take puce", "over", "under left right")) fails :usage(_)

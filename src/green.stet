@@ -1,17 +1,21 @@
 // The village green: all the state that the players share. Nothing here waits.
 import server/saved_state
 import server/store
+import ./braid { Braid }
 import ./names
 import ./refusal { Refusal }
+import ./ring { Ribbon }
+import ./villagers
 
 const max_news = 1_000  // A listener who falls further behind than this misses the oldest lines.
 
 // One connection's stay on the green.
 pub type VisitId = distinct u64
 
-pub data Visitor { name: Text }
+pub data Visitor { name: Text, ribbon: Ribbon? = none }
 
 pub type Green {
+  pub braid: Braid = Braid.new(),
   pub readonly visitors: store.Table<VisitId, Visitor, store.Unsaved> = store.Table(),
 
   // What everyone has been told, numbered from 0. Each connection follows it at its own pace.
@@ -44,6 +48,42 @@ pub fn Green.add_visitor(edit self, visit: VisitId, name: Str) fails Refusal {
 }
 
 pub fn Green.remove_visitor(edit self, visit: VisitId) { @visitors.remove(visit) }
+
+// ## Ribbons
+
+// Returns none if a villager holds it.
+pub fn Green.player_holding(self, ribbon: Ribbon) -> Visitor? {
+  @visitors.all().values().first_where(visitor => visitor.ribbon == ribbon)
+}
+
+pub fn Green.holder(self, ribbon: Ribbon) -> Text {
+  @player_holding(ribbon)?.name else villagers.minder(ribbon)
+}
+
+// As in "Ann (A)".
+pub fn Green.label(self, ribbon: Ribbon) -> Text { "{@holder(ribbon)} ({ribbon.letter()})" }
+
+// Finds a ribbon by its color, its letter or the name of whoever holds it now.
+pub fn Green.find_ribbon(self, word: Str) -> Ribbon fails Refusal {
+  ring.ribbon_called(word)
+    else Ribbon.all.first_where(ribbon => names.same(word, @holder(ribbon)))
+    else fail Refusal.not_dancing(word)
+}
+
+pub fn Green.ribbon_of(self, visit: VisitId) -> Ribbon fails Refusal {
+  @visitor(visit).ribbon else fail Refusal.no_ribbon
+}
+
+pub fn Green.hand_over(edit self, visit: VisitId, ribbon: Ribbon) fails Refusal {
+  visitor = @visitor(visit)
+  if visitor.ribbon is not none { fail Refusal.has_ribbon }
+  if @player_holding(ribbon) is some(holder) { fail Refusal.ribbon_taken(holder.name) }
+  @visitors.put(visit, Visitor { ..visitor, ribbon })
+}
+
+pub fn Green.hand_back(edit self, visit: VisitId) {
+  @visitors.put(visit, Visitor { ..@visitor(visit), ribbon: none })
+}
 
 // ## News
 

@@ -1,6 +1,6 @@
 // These tests run the real main on a simulated network, disk and clock.
 import tasks
-import server/scenarios { checkpoint, close, send_sigterm, write_bytes }
+import server/scenarios { checkpoint, close, power_loss, start, send_sigterm, write_bytes }
 
 with scenarios
 
@@ -68,5 +68,56 @@ test "a shutdown doesn't wait for an idle visitor" {
     send_sigterm()
     expect since.exit_codes() == [0]
     expect hear("Ann") == "The fiddler packs up. The braid will keep.\n"
+  })
+}
+
+// Returns the ribbons' letters as `who` lists them.
+fn order_seen_by(player: Str) -> Text {
+  send(player, "who").lines().filter_map(line => line.strip_prefix("  ")?.first_bytes(1)).join("")
+}
+
+test "players take ribbons and dance past each other" {
+  with_server(() => {
+    join(["Ann", "Bob"])
+    expect send("Ann", "over left").starts_with("You have no ribbon.")
+    expect send("Ann", "take") == "Ann takes the amber ribbon (A) from Agnes.\n"
+    expect send("Ann", "take gold").starts_with("You have a ribbon already.")
+    expect send("Bob", "take A").ends_with("Ann has that ribbon.\n")
+    expect send("Bob", "take") == "Bob takes the blue ribbon (B) from Barnaby.\n"
+
+    expect send("Bob", "over ann") == "Bob (B) goes left, over Ann (A). The ribbons cross.\n"
+    expect send("Bob", "under A") == "Bob (B) goes right, under Ann (A). That adds a twist!\n"
+    expect send("Bob", "under left")
+      == "Bob (B) goes left, under Ann (A). A crossing comes undone.\n"
+    expect send("Bob", "over Edith") == "Bob (B) isn't next to Edith (E).\n"
+    expect send("Bob", "over Agnes").starts_with("Nobody called Agnes is holding a ribbon.")
+    expect order_seen_by("Ann") == "BACDEFGH"
+
+    expect send("Ann", "drop") == "Agnes takes the amber ribbon back from Ann.\n"
+    close("Bob")
+    expect hear("Ann") == "Bob wanders off.\nBarnaby takes the blue ribbon back from Bob.\n"
+  })
+}
+
+test "when nine players reach for eight ribbons at once, each ribbon goes to one of them" {
+  with_server(() => {
+    players = List.filled_by(9, i => "P{i}")
+    join(players.map(player => player[..]))
+    replies = simulate(only: [], () => tasks.map(players, player => send(player, "take")))
+    expect replies.count(reply => reply.contains("Players have all eight ribbons.")) == 1
+    expect not send("P0", "who").contains("a villager")
+  })
+}
+
+test "the braid outlasts a power cut, and the villagers take the ribbons back" {
+  with_server(() => {
+    join(["Ann"])
+    for line in ["take", "over right", "under right"] { _ = send("Ann", line) }
+    power_loss()
+    start([])
+    close("Ann")
+    join(["Ann"])
+    expect order_seen_by("Ann") == "BCADEFGH"
+    expect send("Ann", "who").contains("Agnes, a villager")
   })
 }

@@ -1,6 +1,7 @@
 // Players' names. Everyone sees them and commands use them, so each has to mean just one person.
 import ./refusal { Refusal }
 import ./ring { Pass, Ribbon, Side }
+import ./villagers
 
 const max_name_size = 16
 
@@ -19,6 +20,7 @@ pub fn check(name: Str) fails Refusal {
   word = name.lower_ascii()
   has_meaning = reserved.has(word)
     or Ribbon.from_name(word) is not none
+    or villagers.ribbon_minded_by(word) is not none
     or Side.from_name(word) is not none
     or Pass.from_name(word) is not none
   if has_meaning { fail Refusal.name_taken }
@@ -33,4 +35,4 @@ pub fn in_words(items: [Text]) -> Text {
 expect in_words(["Ann"]) == "Ann"
 expect in_words(["Ann", "Bob", "Cy"]) == "Ann, Bob and Cy"
 expect check(each("", "A", "Ann Lee", "7up", "Zoë", "abcdefghijklmnopq")) fails :bad_name
-expect check(each("Left", "GOLD", "over", "help")) fails :name_taken
+expect check(each("Left", "GOLD", "over", "help", "hodge")) fails :name_taken

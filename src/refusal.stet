@@ -1,6 +1,17 @@
 // Why a player's line did nothing, and how that's put to them.
 
-pub type Refusal = unknown_command | usage(Text) | bad_name | name_taken
+pub type Refusal =
+  | unknown_command
+  | usage(Text)
+  | bad_name
+  | name_taken
+  | no_ribbon
+  | has_ribbon
+  | ribbon_taken(holder: Text)
+  | no_spare_ribbon
+  | not_dancing(name: Text)
+  | not_beside(dancer: Text, other: Text)
+  | pole_is_full
 
 pub fn Refusal.message(self) -> Text {
   match self {
@@ -8,5 +19,12 @@ pub fn Refusal.message(self) -> Text {
     :usage(example) => "Try it like this: {example}"
     :bad_name => "A name is 2 to 16 letters or digits, and begins with a letter."
     :name_taken => "That name already means someone or something here."
+    :no_ribbon => "You have no ribbon. Type `take` to get one."
+    :has_ribbon => "You have a ribbon already. To change it, `drop` it first."
+    :ribbon_taken(holder) => "{holder} has that ribbon."
+    :no_spare_ribbon => "Players have all eight ribbons. One will come free before long."
+    :not_dancing(name) => "Nobody called {name} is holding a ribbon. Type `who` to see who is."
+    :not_beside(dancer, other) => "{dancer} isn't next to {other}."
+    :pole_is_full => "The braid has reached the ground. Something has to be undone first."
   }
 }

@@ -10,6 +10,13 @@ pub type Ribbon = amber | blue | crimson | damson | emerald | fawn | gold | heat
 
 pub fn Ribbon.letter(self) -> Text { @name.first_bytes(1).upper_ascii() }
 
+// Reads a ribbon's color or its letter.
+pub fn ribbon_called(word: Str) -> Ribbon? {
+  Ribbon.all.first_where(ribbon => {
+    word.equals_no_case_ascii(ribbon.name) or word.equals_no_case_ascii(ribbon.letter())
+  })
+}
+
 pub type Side = left | right
 
 pub fn Side.opposite(self) -> Side {

@@ -6,7 +6,7 @@ import unicode
 import server/listener { Connection }
 import server/rules
 import ./actions
-import ./commands
+import ./commands { Action }
 import ./green { database, Green, VisitId }
 import ./refusal { Refusal }
 import ./views
@@ -57,12 +57,21 @@ pub fn handle_connection(edit connection: Connection) {
         send_news(edit connection, green, edit heard)
         connection.send(reply)
       }
-      :act(action) => database.change(rules.no_caller(), (green, _) => {
-        actions.perform(edit green, visit.id, action)
-      }) catch e {
-        connection.send(explain(e))
-      }
+      :act(action) => act(edit connection, visit.id, action)
       :quit => return connection.send("The music fades behind you.\n")
+    }
+  }
+}
+
+// An action that works needs no reply, since the player hears of it in the news.
+fn act(edit connection: Connection, visit: VisitId, action: Action) {
+  database.change(
+    rules.no_caller(),
+    (green, _) => actions.perform(edit green, visit, action),
+  ) catch e {
+    match e {
+      Refusal(refusal) => connection.send("{refusal.message()}\n")
+      error.Error(failure) => connection.send(explain(failure))
     }
   }
 }
