@@ -5,7 +5,7 @@ import ./ring { Pass, Ribbon, Side }
 pub type Command = view(View) | act(Action) | quit
 
 // These only read, and only the player sees the reply.
-pub type View = help | who
+pub type View = help | who | look(page: Int)
 
 // These change the green.
 pub type Action = say(Text) | take_ribbon(Ribbon?) | drop_ribbon | dance(Move)
@@ -20,6 +20,7 @@ pub fn parse(line: Str) -> Command fails Refusal {
   match verb.lower_ascii() {
     "help" | "?" => :view(:help)
     "who" => :view(:who)
+    "look" | "l" => :view(:look(parse_page(rest)))
     "say" => :act(:say(some_words(rest, "say Lovely day for it")))
     "take" => :act(:take_ribbon(parse_ribbon(rest)))
     "drop" => :act(:drop_ribbon)
@@ -29,6 +30,12 @@ pub fn parse(line: Str) -> Command fails Refusal {
     "quit" => :quit
     else => fail Refusal.unknown_command
   }
+}
+
+fn parse_page(text: Str) -> Int fails Refusal {
+  if text.is_empty() or text.equals_no_case_ascii("up") { return 1 }
+  if text.to_int() is some(page) and page >= 1 { return page }
+  fail Refusal.usage("look, or to see further up, look 2")
 }
 
 // Returns none if any ribbon will do.
@@ -66,3 +73,5 @@ expect parse(each("take a", "take Amber", "take the amber ribbon")) == :act(:tak
 expect parse("Over LEFT") == :act(:dance(Move { pass: :over, neighbor: :on(:left) }))
 expect parse("under Bob") == :act(:dance(Move { pass: :under, neighbor: :called("Bob") }))
 expect parse(each("take puce", "over", "under left right")) fails :usage(_)
+expect parse(each("look", "look up", "l 1")) == :view(:look(1))
+expect parse(each("look 0", "look -1", "look down")) fails :usage(_)

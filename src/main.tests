@@ -121,3 +121,20 @@ test "the braid outlasts a power cut, and the villagers take the ribbons back" {
     expect send("Ann", "who").contains("Agnes, a villager")
   })
 }
+
+test "everyone sees the same braid, with the dancers named below it" {
+  with_server(() => {
+    join(["Ann", "Bob"])
+    for line in ["take", "over right"] { _ = send("Ann", line) }
+    _ = hear("Bob")
+    picture = send("Bob", "look")
+    expect picture.ends_with("""
+        B   A   C   D   E   F   G   H
+        Barnaby Cicely  Edith   Godiva
+            Ann     Dunstan Fulke   Hodge
+
+      """)
+    expect send("Ann", "look") == picture.replace("Ann", "YOU")
+    expect send("Ann", "look 9223372036854775807").starts_with("That's only sky.")
+  })
+}

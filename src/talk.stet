@@ -53,7 +53,7 @@ pub fn handle_connection(edit connection: Connection) {
       :view(view) => {
         // The news comes first, so that the view never shows what the player hasn't heard of.
         green = database.state()
-        reply = views.show(green, view)
+        reply = views.show(green, visit.id, view)
         send_news(edit connection, green, edit heard)
         connection.send(reply)
       }

@@ -1,7 +1,8 @@
 // What a player is shown when they ask.
 import ./commands { View }
-import ./green { Green }
+import ./green { Green, VisitId }
 import ./names
+import ./picture
 import ./ring { ribbon_count }
 
 pub const greeting: Text = """
@@ -12,6 +13,7 @@ pub const greeting: Text = """
   """
 
 const help: Text = """
+  look [PAGE]          look up at the braid; `look 2` looks higher
   take [RIBBON]        take a ribbon from a villager: `take`, `take gold`, `take G`
   over SIDE            pass over a neighbor: `over left`, `over Hodge`, `over H`
   under SIDE           pass under a neighbor
@@ -20,13 +22,59 @@ const help: Text = """
   say WORDS            talk to the green
   quit                 go home
 
+  In the picture, the newest crossings are at the bottom, and the letter where
+  two ribbons meet is the one on top. The left and right edges join up.
+
+  To undo a crossing, swap the same two back and KEEP THE TOP RIBBON ON TOP:
+  if A is on top of B, then A goes over B, or B goes under A. The other way
+  adds a twist. Anything lower down on either ribbon has to be undone first.
+
   """
 
-pub fn show(green: Green, view: View) -> Text {
+pub fn show(green: Green, visit: VisitId, view: View) -> Text {
   match view {
     :help => help
     :who => who(green)
+    :look(page) => look(green, visit, page)
   }
+}
+
+fn look(green: Green, visit: VisitId, page: Int) -> Text {
+  pages = picture.page_count(green.braid)
+  if page > pages {
+    return "That's only sky. The top of the pole is at `look {pages}`.\n"
+  }
+
+  var lines = List<Text>()
+  lines.push(
+    if page == pages {
+      "  *~*~*~*~ the  garland ~*~*~*~"
+    } else {
+      "  . . . `look {page + 1}` for more . . ."
+    }
+  )
+  lines.append(picture.draw(green.braid, page))
+  if page == 1 {
+    lines.append(dancers(green, visit))
+  } else {
+    lines.push("  . . . `look {page - 1}` is below . . .")
+  }
+
+  "{lines.join("\n")}\n"
+}
+
+// Names each dancer below their ribbon. The names take turns on two lines, and a long one is cut
+// short, so that each begins in its ribbon's column.
+fn dancers(green: Green, visit: VisitId) -> List<Text> {
+  var lines: List<Text> = ["", ""]
+  for place in 0..ribbon_count {
+    ribbon = green.braid.ribbon_at(place)
+    name: Text = if green.visitor(visit).ribbon == ribbon { "YOU" } else { green.holder(ribbon) }
+    edit line = lines[place % 2]
+    line = line.pad_end(picture.column_of(place)) + name.first_bytes(7)
+  }
+
+  lines
 }
 
 fn who(green: Green) -> Text {

@@ -1,0 +1,115 @@
+// Draws the braid, unrolled from the pole, with the oldest crossings at the top.
+//
+//     A   B   C      Ribbons slant past each other, and the letter where they meet is the one on
+//      \ /    |      top. The two edges of the picture join behind the pole, so a crossing there
+//       A     |      is drawn half at each edge.
+//      / \    |
+//     B   A   C
+import ./braid { Braid, Crossing }
+import ./ring { Place, Ribbon, ribbon_count }
+
+const rows_per_page = 5
+const width = 4 * ribbon_count
+
+pub fn column_of(place: Place) -> Int { 4 * place + 2 }
+
+// Crossings that are drawn side by side. No two of them share a place.
+type Row = List<Crossing>
+
+// Returns the rows from the bottom up. Each crossing is as low as it can go, so the first row has
+// exactly those with nothing lying on them.
+fn rows_of(braid: Braid) -> List<Row> {
+  var rows = List<Row>(), heights = [0; ribbon_count]
+  for crossing in reverse braid.crossings {
+    height = max(heights[crossing.left], heights[crossing.right()])
+    if height == rows.size { rows.push([]) }
+    rows[height].push(crossing)
+    heights[crossing.left] = height + 1
+    heights[crossing.right()] = height + 1
+  }
+
+  rows
+}
+
+pub fn page_count(braid: Braid) -> Int { max(rows_of(braid).size.ceil_div(rows_per_page), 1) }
+
+// Page 1 is at the dancers' hands, and later pages are further up the pole.
+pub fn draw(braid: Braid, page: Int) -> List<Text> {
+  require 1 <= page <= page_count(braid)
+
+  rows = rows_of(braid)
+  first = (page - 1) * rows_per_page
+  end = min(first + rows_per_page, rows.size)
+
+  // This works upward from the dancers, and turns the lines over at the end.
+  var order = List.filled_by(ribbon_count, place => braid.ribbon_at(place))
+  for row in rows[..first] { order = order_above(row, order) }
+
+  var lines: List<Text> = [letters(order, _ => true)]
+  for at in first..end {
+    row = rows[at]
+    lines.push(slants(row, '/', '\\'))
+    order = order_above(row, order)
+    lines.push(meetings(row, order))
+    lines.push(slants(row, '\\', '/'))
+    lines.push(
+      letters(order, place => at == end - 1 or crosses(row, place) or crosses(rows[at + 1], place))
+    )
+  }
+
+  lines.reversed()
+}
+
+fn order_above(row: Row, below: [Ribbon]) -> List<Ribbon> {
+  var order = copy below
+  for crossing in row { order.swap(crossing.left, crossing.right()) }
+  order
+}
+
+fn crosses(row: Row, place: Place) -> Bool { row.any(crossing => crossing.touches(place)) }
+
+// A ribbon that's only hanging straight isn't named again, so that the crossings stand out.
+fn letters(order: [Ribbon], is_named: fn(Place) -> Bool) -> Text {
+  var line = Line {}
+  for place, ribbon in order {
+    line.cells[column_of(place)] = if is_named(place) { ribbon.letter()[0] } else { '|' }
+  }
+
+  line.text()
+}
+
+fn slants(row: Row, on_left: u8, on_right: u8) -> Text {
+  var line = straight_ribbons(row)
+  for crossing in row {
+    line.cells[column_of(crossing.left) + 1] = on_left
+    line.cells[column_of(crossing.right()) - 1] = on_right
+  }
+
+  line.text()
+}
+
+fn meetings(row: Row, above: [Ribbon]) -> Text {
+  var line = straight_ribbons(row)
+  for crossing in row {
+    top = above[if crossing.top_heads is :right { crossing.left } else { crossing.right() }]
+
+    // These are the same column, except behind the pole.
+    line.cells[column_of(crossing.left) + 2] = top.letter()[0]
+    line.cells[column_of(crossing.right()) - 2] = top.letter()[0]
+  }
+
+  line.text()
+}
+
+fn straight_ribbons(row: Row) -> Line {
+  var line = Line {}
+  for place in 0..ribbon_count {
+    if not crosses(row, place) { line.cells[column_of(place)] = '|' }
+  }
+
+  line
+}
+
+type Line { cells: [u8; width + 1] = [' '; width + 1] }
+
+fn Line.text(self) -> Text { @cells.utf8_lossy().trim_end() }

@@ -1,0 +1,70 @@
+import ./ring { Step }
+
+fn braid_of(steps: [Step]) -> Braid {
+  var braid = Braid.new()
+  for step in steps { _ = braid.dance(step) }
+  braid
+}
+
+test "the letter where two ribbons meet is the one on top, behind the pole too" {
+  braid = braid_of([
+    Step { from: 0, pass: :over, toward: :right },
+    Step { from: 1, pass: :under, toward: :right },
+    Step { from: 7, pass: :over, toward: :right },
+  ])
+  expect draw(braid, 1) == [
+    `  A   B   C   D   E   F   G   H`,
+    `   \ /    |   |   |   |   |   |`,
+    `    A     |   |   |   |   |   |`,
+    `   / \    |   |   |   |   |   |`,
+    `  B   A   C   |   |   |   |   H`,
+    ` /     \ /    |   |   |   |    \`,
+    `H       C     |   |   |   |     H`,
+    ` \     / \    |   |   |   |    /`,
+    `  H   C   A   D   E   F   G   B`,
+  ]
+}
+
+// Reads a page as a player would, and returns steps that would weave it.
+fn steps_shown(lines: [Text]) -> List<Step> {
+  var steps = List<Step>()
+  for top in 0..lines.size - 1 by 4 {
+    for place in 0..ribbon_count {
+      column = 4 * place + 2
+      if lines[top + 1].get(column + 1) != '\\' { continue }
+      (from_left, on_top) = (lines[top][column], lines[top + 2][column + 2])
+      expect lines[top + 4][(column + 4) % 32] == from_left
+      steps.push(Step {
+        from: place,
+        pass: if on_top == from_left { :over } else { :under },
+        toward: :right,
+      })
+    }
+  }
+
+  steps
+}
+
+fn expect_picture_unpicks(take braid: Braid) {
+  pages = List.filled_by(page_count(braid), index => draw(braid, index + 1))
+  expect pages[pages.size - 1][0] == "  A   B   C   D   E   F   G   H"
+
+  for page in pages {
+    for shown in reverse steps_shown(page) {
+      expect braid.dance(Step { from: shown.to(), pass: shown.pass, toward: :left }) == :undone
+    }
+  }
+
+  expect braid.crossings.is_empty()
+}
+
+type Dance = List<Step> where it.size <= 60
+
+test "dancing the picture backward, page by page, leaves a bare pole" (steps: Dance) {
+  expect_picture_unpicks(braid_of(steps + steps + steps))
+}
+
+test "the picture of a full pole can be danced backward too" {
+  steps = List.filled_by(1_000, i => Step { from: i * i % 8, pass: :over, toward: :right })
+  expect_picture_unpicks(braid_of(steps))
+}
