@@ -54,7 +54,8 @@ fn dance(edit green: Green, ribbon: Ribbon, move: Move) fails Refusal {
   remark = match outcome {
     :crossed => "The ribbons cross."
     :twisted => "That adds a twist!"
-    :undone => "A crossing comes undone."
+    :buried(_) => "The ribbons cross on a note."
+    :undone(_, _) => "A crossing comes undone."
   }
 
   green.announce(

@@ -1,14 +1,32 @@
-// The braid: the crossings on the pole, and how a step changes them.
+// The braid: the crossings and notes on the pole, and how a step changes them.
 //
 // Ribbons lie tight, so a crossing stays where it was laid. A later crossing lies on an earlier one
 // if they share a place, and a crossing can be undone only while nothing lies on it.
+//
+// A note is tucked under one ribbon, and is held by a thumb until that ribbon next crosses another.
+// From then on it's stored in that crossing, so there's no way to record a note that nothing pins.
 import server/store
-import ./ring { beside, Place, Ribbon, Side, Step }
+import ./ring { beside, Place, Ribbon, ribbon_count, Side, Step }
 
 pub const max_crossings = 1_000  // This many reach the ground.
 
+pub type NoteId = distinct Int
+
 // The ribbons at `left` and at the place to its right have changed places.
-pub data Crossing { left: Place, top_heads: Side }
+pub data Crossing {
+  left: Place,
+  top_heads: Side,
+  left_note: NoteId? = none,  // This is under the ribbon that comes down from the left.
+  right_note: NoteId? = none,
+}
+
+// Returns the notes that this crossing lies directly on.
+pub fn Crossing.notes(self) -> List<NoteId> {
+  var notes = List<NoteId>()
+  if @left_note is some(note) { notes.push(note) }
+  if @right_note is some(note) { notes.push(note) }
+  notes
+}
 
 pub fn Crossing.right(self) -> Place { beside(@left, :right) }
 
@@ -23,15 +41,9 @@ fn Crossing.overlaps(self, other: Crossing) -> Bool {
   @touches(other.left) or @touches(other.right())
 }
 
-fn crossing_of(step: Step) -> Crossing {
-  Crossing {
-    left: if step.toward is :right { step.from } else { step.to() },
-    top_heads: if step.pass is :over { step.toward } else { step.toward.opposite() },
-  }
-}
-
 pub type Braid {
   pub readonly crossings: List<Crossing> = [],  // The oldest is first, and highest on the pole.
+  pub readonly held: [NoteId?; ribbon_count] = [none; ribbon_count],  // By each place's thumb.
 }
 
 pub Braid is store.Row
@@ -51,32 +63,111 @@ pub fn Braid.place_of(self, ribbon: Ribbon) -> Place {
   place
 }
 
+// ## Dancing
+
 pub data PoleIsFull {}
+
+pub fn Braid.is_full(self) -> Bool { @crossings.size >= max_crossings }
 
 pub type Outcome =
   | crossed
   | twisted  // The same two ribbons went round each other again, the same way.
-  | undone
+  | buried(List<NoteId>)
+  | undone(fallen: List<NoteId>, loosened: List<NoteId>)  // `loosened` includes the fallen.
 
 pub fn Braid.dance(edit self, step: Step) -> Outcome fails PoleIsFull {
-  crossing = crossing_of(step)
+  crossing = @crossing_for(step)
+
+  // Paper wedges the ribbons apart, so a step across a held note never undoes anything. It's
+  // allowed on a full pole, or the note would block the crossings above it.
+  if crossing.left_note is not none or crossing.right_note is not none {
+    @held[crossing.left] = none
+    @held[crossing.right()] = none
+    @crossings.push(crossing)
+    return :buried(crossing.notes())
+  }
+
   var outcome = Outcome.crossed
   if @loose_crossing_under(crossing) is some(index) {
     if @crossings[index].top_heads != crossing.top_heads {
-      _ = @crossings.remove(index)
-      return :undone
+      loosened = @notes_pinned_by(index)
+      return :undone(@crossings.remove(index).notes(), loosened)
     }
 
     outcome = :twisted
   }
 
-  if @crossings.size >= max_crossings { fail PoleIsFull {} }
+  if @is_full() { fail PoleIsFull {} }
   @crossings.push(crossing)
   outcome
+}
+
+fn Braid.crossing_for(self, step: Step) -> Crossing {
+  left: Place = if step.toward is :right { step.from } else { step.to() }
+  Crossing {
+    left,
+    top_heads: if step.pass is :over { step.toward } else { step.toward.opposite() },
+    left_note: @held[left],
+    right_note: @held[beside(left, :right)],
+  }
 }
 
 // Finds the crossing of the same two places, if there's one with nothing lying on it.
 fn Braid.loose_crossing_under(self, crossing: Crossing) -> Size? {
   index = try @crossings.find_last_where(earlier => earlier.overlaps(crossing))
   if @crossings[index].left == crossing.left { index } else { none }
+}
+
+// ## Notes
+
+pub fn Braid.tuck(edit self, place: Place, note: NoteId) fails PoleIsFull {
+  require @held[place] is none
+
+  if @is_full() { fail PoleIsFull {} }
+  @held[place] = note
+}
+
+// Returns the note that falls, if there was one under that thumb.
+pub fn Braid.lift_thumb(edit self, place: Place) -> NoteId? { @held[place].take() }
+
+pub fn Braid.notes(self) -> List<NoteId> {
+  @crossings.flat_map(crossing => crossing.notes()) + @held.filter_map(note => note)
+}
+
+// Returns how many crossings have to be undone before a note falls, or 0 if none lies on it.
+pub fn Braid.pin_count(self, note: NoteId) -> Int {
+  first = @crossings.find_where(it => it.left_note == note or it.right_note == note) else return 0
+  var pile = Pile(@crossings[first]), count = 1
+  for crossing in @crossings[first + 1..] {
+    if pile.add_if_touching(crossing) { count += 1 }
+  }
+
+  count
+}
+
+// Returns the notes that a crossing pins, directly or by lying on other crossings.
+fn Braid.notes_pinned_by(self, index: Size) -> List<NoteId> {
+  var pile = Pile(@crossings[index]), notes = @crossings[index].notes()
+  for crossing in reverse @crossings[..index] {
+    if pile.add_if_touching(crossing) { notes.append(crossing.notes()) }
+  }
+
+  notes
+}
+
+// The places taken up by crossings that lie on one another, on a walk up or down the pole.
+type Pile { places: [Bool; ribbon_count] }
+
+fn Pile.new(first: Crossing) -> Pile {
+  var places = [false; ribbon_count]
+  places[first.left] = true
+  places[first.right()] = true
+  Pile { places }
+}
+
+fn Pile.add_if_touching(edit self, crossing: Crossing) -> Bool {
+  if not @places[crossing.left] and not @places[crossing.right()] { return false }
+  @places[crossing.left] = true
+  @places[crossing.right()] = true
+  true
 }

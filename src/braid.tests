@@ -19,7 +19,7 @@ test "a step swaps two neighbors, even round the back of the pole" {
 test "either dancer undoes a crossing by keeping the top ribbon on top" {
   var braid = Braid.new()
   _ = braid.dance(step(0, :over, :right))
-  expect braid.dance(each(step(1, :over, :left), step(0, :under, :right))) == :undone
+  expect braid.dance(each(step(1, :over, :left), step(0, :under, :right))) == :undone([], [])
   expect braid.crossings.is_empty()
 }
 
@@ -38,7 +38,7 @@ test "a crossing is pinned by a later one beside it, and not by one across the r
   var pinned = copy braid
   _ = pinned.dance(step(each(1, 7), :over, :right))
 
-  expect braid.dance(step(1, :over, :left)) == :undone
+  expect braid.dance(step(1, :over, :left)) == :undone([], [])
   expect pinned.dance(step(1, :over, :left)) == :crossed
 }
 
@@ -46,7 +46,7 @@ test "a full pole takes no more crossings, but can be undone" {
   var braid = Braid.new()
   for _ in 0..max_crossings { _ = braid.dance(step(0, :over, :right)) }
   expect braid.dance(step(4, :over, :right)) fails PoleIsFull {}
-  expect braid.dance(step(0, :under, :right)) == :undone
+  expect braid.dance(step(0, :under, :right)) == :undone([], [])
 }
 
 test "any dance, danced backward, leaves a bare pole" (steps: List<Step>) {
@@ -59,4 +59,30 @@ test "any dance, danced backward, leaves a bare pole" (steps: List<Step>) {
   }
 
   expect braid.crossings.is_empty()
+}
+
+test "a note falls when the last crossing on it comes off" {
+  var braid = Braid.new()
+  note = NoteId(1)
+  braid.tuck(0, note)
+  expect braid.dance(step(0, :over, :right)) == :buried([note])
+  expect braid.dance(step(1, :under, :right)) == :crossed
+  expect braid.dance(step(5, :under, :right)) == :crossed
+  expect braid.pin_count(note) == 2
+
+  expect braid.dance(step(2, :under, :left)) == :undone([], [note])
+  expect braid.dance(step(1, :over, :left)) == :undone([note], [note])
+  expect braid.notes().is_empty()
+}
+
+test "a note held below a full braid doesn't stop it from being undone" {
+  var braid = Braid.new()
+  for _ in 1..max_crossings { _ = braid.dance(step(0, :over, :right)) }
+  braid.tuck(0, NoteId(1))
+  _ = braid.dance(step(4, :over, :right))
+  expect braid.tuck(1, NoteId(2)) fails PoleIsFull {}
+
+  expect braid.dance(step(0, :under, :right)) == :buried([NoteId(1)])
+  expect braid.dance(step(1, :under, :left)) == :undone([NoteId(1)], [NoteId(1)])
+  expect braid.dance(step(0, :under, :right)) == :undone([], [])
 }

@@ -51,7 +51,8 @@ fn expect_picture_unpicks(take braid: Braid) {
 
   for page in pages {
     for shown in reverse steps_shown(page) {
-      expect braid.dance(Step { from: shown.to(), pass: shown.pass, toward: :left }) == :undone
+      expect braid.dance(Step { from: shown.to(), pass: shown.pass, toward: :left })
+        == :undone([], [])
     }
   }
 
