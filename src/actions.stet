@@ -1,10 +1,16 @@
 // What players do. Each action edits a draft of the Green, which is discarded if it's refused.
+import ./braid { NoteId }
 import ./commands { Action, Move }
 import ./green { Green, VisitId }
 import ./names
 import ./refusal { Refusal }
-import ./ring { Ribbon, Side, Step }
+import ./ring { Place, Ribbon, Side, Step }
 import ./villagers
+
+// After a crash the players are gone, so nothing pins the notes that were under their thumbs.
+pub fn open_green(edit green: Green) {
+  for place in 0..ring.ribbon_count { lift_thumb(edit green, place) }
+}
 
 pub fn arrive(edit green: Green, visit: VisitId, name: Str) fails Refusal {
   names.check(name)
@@ -27,6 +33,7 @@ pub fn perform(edit green: Green, visit: VisitId, action: Action) fails Refusal 
     :take_ribbon(wanted) => take_ribbon(edit green, visit, wanted)
     :drop_ribbon => let_go(edit green, visit, green.ribbon_of(visit))
     :dance(move) => dance(edit green, green.ribbon_of(visit), move)
+    :tuck(words) => tuck(edit green, green.ribbon_of(visit), words)
   }
 }
 
@@ -45,22 +52,54 @@ fn let_go(edit green: Green, visit: VisitId, ribbon: Ribbon) {
     "{villagers.minder(ribbon)} takes the {ribbon.name} ribbon back from {green.holder(ribbon)}."
   )
   green.hand_back(visit)
+  lift_thumb(edit green, green.braid.place_of(ribbon))
+}
+
+fn lift_thumb(edit green: Green, place: Place) {
+  if green.braid.lift_thumb(place) is some(note) { flutter_down(edit green, note) }
+}
+
+fn flutter_down(edit green: Green, note: NoteId) {
+  reading = green.secrets.read_aloud(note)
+  green.announce(
+    "*** A note flutters down! The fiddler stops, and reads it to the green.\n{reading}"
+  )
+}
+
+fn tuck(edit green: Green, ribbon: Ribbon, words: Str) fails Refusal {
+  place = green.braid.place_of(ribbon)
+  if green.braid.held[place] is not none { fail Refusal.holding_note }
+  note = green.secrets.hide(green.holder(ribbon), words)
+  green.braid.tuck(place, note) catch _ { fail Refusal.pole_is_full }
+  green.announce(
+    "{green.label(ribbon)} has hidden something! Only a thumb holds note #{Int(note)} until they dance."
+  )
 }
 
 fn dance(edit green: Green, ribbon: Ribbon, move: Move) fails Refusal {
   step = step_for(green, ribbon, move)
   passed = green.braid.ribbon_at(step.to())
   outcome = green.braid.dance(step) catch _ { fail Refusal.pole_is_full }
-  remark = match outcome {
+  remark: Text = match outcome {
     :crossed => "The ribbons cross."
     :twisted => "That adds a twist!"
-    :buried(_) => "The ribbons cross on a note."
-    :undone(_, _) => "A crossing comes undone."
+    :buried(notes) => "That buries {names.in_words(notes.map(note => green.secrets.title(note)))}."
+    :undone(_, loosened) => {
+      if loosened.is_empty() {
+        "A crossing comes undone."
+      } else {
+        "A crossing comes undone, and paper rustles."
+      }
+    }
   }
 
   green.announce(
     "{green.label(ribbon)} goes {step.toward.name}, {step.pass.name} {green.label(passed)}. {remark}"
   )
+  if outcome is :undone(fallen, loosened) {
+    for note in loosened { green.secrets.credit(note, green.holder(ribbon)) }
+    for note in fallen { flutter_down(edit green, note) }
+  }
 }
 
 fn step_for(green: Green, ribbon: Ribbon, move: Move) -> Step fails Refusal {

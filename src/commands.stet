@@ -5,10 +5,10 @@ import ./ring { Pass, Ribbon, Side }
 pub type Command = view(View) | act(Action) | quit
 
 // These only read, and only the player sees the reply.
-pub type View = help | who | look(page: Int)
+pub type View = help | who | look(page: Int) | notes | gossip
 
 // These change the green.
-pub type Action = say(Text) | take_ribbon(Ribbon?) | drop_ribbon | dance(Move)
+pub type Action = say(Text) | take_ribbon(Ribbon?) | drop_ribbon | dance(Move) | tuck(Text)
 
 // A step as a player words it. The neighbor to pass is given by their side, name or ribbon.
 pub data Move { pass: Pass, neighbor: Neighbor }
@@ -21,8 +21,11 @@ pub fn parse(line: Str) -> Command fails Refusal {
     "help" | "?" => :view(:help)
     "who" => :view(:who)
     "look" | "l" => :view(:look(parse_page(rest)))
+    "notes" => :view(:notes)
+    "gossip" => :view(:gossip)
     "say" => :act(:say(some_words(rest, "say Lovely day for it")))
     "take" => :act(:take_ribbon(parse_ribbon(rest)))
+    "tuck" => :act(:tuck(some_words(rest, "tuck Hodge waters the cider")))
     "drop" => :act(:drop_ribbon)
     "over" | "under" => {
       :act(:dance(parse_move(line.words().list()) else fail Refusal.usage("{verb} left")))

@@ -5,6 +5,7 @@ import ./braid { Braid }
 import ./names
 import ./refusal { Refusal }
 import ./ring { Ribbon }
+import ./secrets { Secrets }
 import ./villagers
 
 const max_news = 1_000  // A listener who falls further behind than this misses the oldest lines.
@@ -16,6 +17,7 @@ pub data Visitor { name: Text, ribbon: Ribbon? = none }
 
 pub type Green {
   pub braid: Braid = Braid.new(),
+  pub secrets: Secrets = Secrets.new(),
   pub readonly visitors: store.Table<VisitId, Visitor, store.Unsaved> = store.Table(),
 
   // What everyone has been told, numbered from 0. Each connection follows it at its own pace.
@@ -25,7 +27,13 @@ pub type Green {
 pub Green is store.Tables
 
 pub Green is saved_state.Stored {
-  fn rules(_before: Green, _after: Green, edit _tx: saved_state.Tx) {}
+  // This runs after every change, and nothing is saved or announced if the rule is broken.
+  fn rules(_before: Green, after: Green, edit tx: saved_state.Tx) {
+    tx.guard_rule(
+      "a secret stays unread exactly as long as its one note is on the pole",
+      after.braid.notes().sorted() == after.secrets.notes(),
+    )
+  }
 }
 
 pub const database = saved_state.Database<Green>.new()

@@ -7,7 +7,9 @@ import net
 import system
 import tasks
 import server/listener
+import server/rules
 import server/saved_state
+import ./actions
 import ./green { database }
 import ./talk
 
@@ -33,6 +35,7 @@ fn main() {
   options = cli.read<Options>("maypole")
   folder: Path = options.data?.path() else "data"
   with saved_state.Store = database.open_in(folder) {
+    database.change(rules.no_caller(), (green, _) => actions.open_green(edit green))
     database.upkeep().run(() => serve(options.listen))
   }
 }

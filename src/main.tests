@@ -138,3 +138,47 @@ test "everyone sees the same braid, with the dancers named below it" {
     expect send("Ann", "look 9223372036854775807").starts_with("That's only sky.")
   })
 }
+
+// Sends each line, and returns all that the player heard.
+fn play(player: Str, lines: [Str]) -> Text { lines.map(line => send(player, line)).join("") }
+
+test "a secret stays unread until its last pin is undone, and then everyone hears it once" {
+  with_server(() => {
+    join(["Ann", "Bob", "Cy", "Dee"])
+    var heard = play("Ann", ["take A", "tuck I like turnips", "tuck and swedes"])
+    expect heard.ends_with("Dance over or under someone to bury it.\n")
+    heard += play("Ann", ["over right", "under right"])
+    expect hear("Dee").contains("Ann (A) has hidden something!")
+
+    heard += play("Cy", ["take C", "under A"])  // the wrong way round
+    expect send("Cy", "notes").contains("Ann's note #1 is pinned by 3 crossings.")
+    heard += play("Cy", ["under A", "over A", "look", "notes", "gossip", "who"])
+    heard += play("Bob", ["take B"]) + hear("Dee") + hear("Ann")
+    expect not heard.contains("turnips")
+
+    reading = "*** Ann's note #1 reads:\n***   \"I like turnips\"\n*** Freed by Cy and Bob.\n"
+    expect send("Bob", "under A").ends_with(reading)
+    for player in ["Ann", "Cy", "Dee"] { expect hear(player).count(reading) == 1 }
+    expect send("Dee", "gossip") == reading
+    expect not send("Dee", "notes").contains("Ann")
+  })
+}
+
+test "a note that only a thumb holds falls when its author lets go, however that happens" {
+  with_server(() => {
+    join(["Ann"])
+    _ = play("Ann", ["take", "tuck I like turnips"])
+    match each("drop", "quit", "hang up", "crash") {
+      "hang up" => close("Ann")
+      "crash" => {
+        power_loss()
+        start([])
+      }
+      command => _ = send("Ann", command)
+    }
+
+    join(["Bob"])
+    expect send("Bob", "gossip")
+      .ends_with("turnips\"\n*** It slipped out before anyone had buried it.\n")
+  })
+}

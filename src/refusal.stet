@@ -12,6 +12,8 @@ pub type Refusal =
   | not_dancing(name: Text)
   | not_beside(dancer: Text, other: Text)
   | pole_is_full
+  | holding_note
+  | too_many_notes
 
 pub fn Refusal.message(self) -> Text {
   match self {
@@ -26,5 +28,7 @@ pub fn Refusal.message(self) -> Text {
     :not_dancing(name) => "Nobody called {name} is holding a ribbon. Type `who` to see who is."
     :not_beside(dancer, other) => "{dancer} isn't next to {other}."
     :pole_is_full => "The braid has reached the ground. Something has to be undone first."
+    :holding_note => "Your thumb is on a note already. Dance over or under someone to bury it."
+    :too_many_notes => "The pole is more paper than ribbon. Free a note to make room."
   }
 }

@@ -15,15 +15,19 @@ pub const greeting: Text = """
 const help: Text = """
   look [PAGE]          look up at the braid; `look 2` looks higher
   take [RIBBON]        take a ribbon from a villager: `take`, `take gold`, `take G`
+  tuck WORDS           hide a secret under your ribbon, and then dance to bury it
   over SIDE            pass over a neighbor: `over left`, `over Hodge`, `over H`
   under SIDE           pass under a neighbor
   drop                 give your ribbon back
+  notes                see whose notes are hidden, and how deep
+  gossip               hear the last notes that fell
   who                  see who is here
   say WORDS            talk to the green
   quit                 go home
 
   In the picture, the newest crossings are at the bottom, and the letter where
   two ribbons meet is the one on top. The left and right edges join up.
+  A > is the corner of a note, which falls when the crossing below it is undone.
 
   To undo a crossing, swap the same two back and KEEP THE TOP RIBBON ON TOP:
   if A is on top of B, then A goes over B, or B goes under A. The other way
@@ -36,7 +40,30 @@ pub fn show(green: Green, visit: VisitId, view: View) -> Text {
     :help => help
     :who => who(green)
     :look(page) => look(green, visit, page)
+    :notes => notes(green)
+    :gossip => gossip(green)
   }
+}
+
+fn notes(green: Green) -> Text {
+  var text = ""
+  for note in green.secrets.notes() {
+    pins = green.braid.pin_count(note)
+    pinned_by: Text = if pins == 0 {
+      "only a thumb"
+    } else {
+      pins.with_noun("crossing", "crossings")
+    }
+
+    text.add("{green.secrets.title(note)} is pinned by {pinned_by}.\n")
+  }
+
+  if text.is_empty() { "The pole has no secrets. You could `tuck` one.\n" } else { text }
+}
+
+fn gossip(green: Green) -> Text {
+  readings = green.secrets.readings()
+  if readings.is_empty() { "No note has fallen yet.\n" } else { "{readings.join("\n\n")}\n" }
 }
 
 fn look(green: Green, visit: VisitId, page: Int) -> Text {

@@ -1,0 +1,75 @@
+// What the notes say. The words are private to this module, and leave it only by being read aloud.
+import server/store
+import ./braid { NoteId }
+import ./names
+import ./refusal { Refusal }
+
+pub const max_hidden = 200
+const max_helpers = 100  // Those who helped longest ago are thanked as "many others".
+const max_gossip = 20
+
+type Secret { author: Text, words: Text, helpers: List<Text> = [], has_more_helpers: Bool = false }
+pub Secret is store.Row
+
+pub type Secrets {
+  hidden: store.Table<NoteId, Secret> = store.Table(),
+  gossip: store.Table<Int, Text> = store.Table(),  // The latest readings, in the order they fell.
+  tucked_count: Int = 0,
+  fallen_count: Int = 0,
+}
+
+pub Secrets is store.Tables
+
+pub fn Secrets.new() -> Secrets { Secrets {} }
+
+// Returns the notes that haven't fallen, oldest first.
+pub fn Secrets.notes(self) -> List<NoteId> { @hidden.all().keys() }
+
+fn Secrets.secret(self, note: NoteId) -> Secret {
+  @hidden.get(note) else panic("every note in the braid has a secret")
+}
+
+// As in "Ann's note #3".
+pub fn Secrets.title(self, note: NoteId) -> Text { "{@secret(note).author}'s note #{Int(note)}" }
+
+pub fn Secrets.hide(edit self, author: Str, words: Str) -> NoteId fails Refusal {
+  if @hidden.size() >= max_hidden { fail Refusal.too_many_notes }
+  @tucked_count += 1
+  note = NoteId(@tucked_count)
+  @hidden.insert(note, Secret { author, words })
+  note
+}
+
+// Records that someone undid a crossing that pinned this note.
+pub fn Secrets.credit(edit self, note: NoteId, helper: Str) {
+  var secret = @secret(note)
+  if secret.helpers.any(name => names.same(name, helper)) { return }
+  secret.helpers.push(helper)
+  if secret.helpers.size > max_helpers {
+    _ = secret.helpers.remove(0)
+    secret.has_more_helpers = true
+  }
+
+  @hidden.put(note, secret)
+}
+
+// Returns the reading, which is gossip from then on.
+pub fn Secrets.read_aloud(edit self, note: NoteId) -> Text {
+  secret = @secret(note)
+  var helpers = copy secret.helpers
+  if secret.has_more_helpers { helpers.push("many others") }
+  thanks: Text = if helpers.is_empty() {
+    "It slipped out before anyone had buried it."
+  } else {
+    "Freed by {names.in_words(helpers)}."
+  }
+
+  reading = "*** {@title(note)} reads:\n***   \"{secret.words}\"\n*** {thanks}"
+  @hidden.remove(note)
+  @gossip.insert(@fallen_count, reading)
+  @gossip.remove(@fallen_count - max_gossip)
+  @fallen_count += 1
+  reading
+}
+
+pub fn Secrets.readings(self) -> List<Text> { @gossip.all().values() }

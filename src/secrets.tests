@@ -1,0 +1,21 @@
+test "a crowd of helpers is thanked by its latest names" {
+  var secrets = Secrets.new()
+  note = secrets.hide("Ann", "boo")
+  for number in 0..=max_helpers { secrets.credit(note, "P{number}") }
+  secrets.credit(note, "p100")
+
+  reading = secrets.read_aloud(note)
+  expect reading.contains("Freed by P1, P2, ")
+  expect reading.ends_with(", P99, P100 and many others.")
+}
+
+test "a full pole takes another note once one has fallen, and only recent gossip is kept" {
+  var secrets = Secrets.new()
+  for number in 1..=max_hidden { _ = secrets.hide("Ann", "secret {number}") }
+  expect secrets.hide("Ann", "one more") fails :too_many_notes
+
+  for note in reverse secrets.notes() { _ = secrets.read_aloud(note) }
+  expect secrets.hide("Ann", "one more") == NoteId(max_hidden + 1)
+  expect secrets.readings().size == max_gossip
+  expect secrets.readings()[max_gossip - 1].contains("\"secret 1\"")
+}
