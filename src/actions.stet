@@ -32,7 +32,8 @@ pub fn perform(edit green: Green, visit: VisitId, action: Action) fails Refusal 
     :say(words) => green.announce("{name} says: {words}")
     :take_ribbon(wanted) => take_ribbon(edit green, visit, wanted)
     :drop_ribbon => let_go(edit green, visit, green.ribbon_of(visit))
-    :dance(move) => dance(edit green, green.ribbon_of(visit), move)
+    :dance(move) => dance(edit green, green.ribbon_of(visit), move, [name])
+    :ask(dancer, move) => ask(edit green, name, green.find_ribbon(dancer), move)
     :tuck(words) => tuck(edit green, green.ribbon_of(visit), words)
   }
 }
@@ -76,7 +77,23 @@ fn tuck(edit green: Green, ribbon: Ribbon, words: Str) fails Refusal {
   )
 }
 
-fn dance(edit green: Green, ribbon: Ribbon, move: Move) fails Refusal {
+// A villager always obliges. A player only hears the request, and makes up their own mind.
+fn ask(edit green: Green, asker: Text, ribbon: Ribbon, move: Move) fails Refusal {
+  step = step_for(green, ribbon, move)
+  passed = green.label(green.braid.ribbon_at(step.to()))
+  request = "{asker} asks {green.label(ribbon)} to go {step.pass.name} {passed}."
+  match green.player_holding(ribbon) {
+    none => {
+      green.announce("{request} \"{villagers.assent(ribbon, green.news_end())}\"")
+      dance(edit green, ribbon, move, [asker, green.holder(ribbon)])
+    }
+    some(player) if player.name == asker => dance(edit green, ribbon, move, [asker])
+    some(_) => green.announce(request)
+  }
+}
+
+// The helpers are credited with each note that the step loosens.
+fn dance(edit green: Green, ribbon: Ribbon, move: Move, helpers: [Text]) fails Refusal {
   step = step_for(green, ribbon, move)
   passed = green.braid.ribbon_at(step.to())
   outcome = green.braid.dance(step) catch _ { fail Refusal.pole_is_full }
@@ -97,7 +114,10 @@ fn dance(edit green: Green, ribbon: Ribbon, move: Move) fails Refusal {
     "{green.label(ribbon)} goes {step.toward.name}, {step.pass.name} {green.label(passed)}. {remark}"
   )
   if outcome is :undone(fallen, loosened) {
-    for note in loosened { green.secrets.credit(note, green.holder(ribbon)) }
+    for note in loosened {
+      for helper in helpers { green.secrets.credit(note, helper) }
+    }
+
     for note in fallen { flutter_down(edit green, note) }
   }
 }

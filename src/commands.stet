@@ -8,7 +8,13 @@ pub type Command = view(View) | act(Action) | quit
 pub type View = help | who | look(page: Int) | notes | gossip
 
 // These change the green.
-pub type Action = say(Text) | take_ribbon(Ribbon?) | drop_ribbon | dance(Move) | tuck(Text)
+pub type Action =
+  | say(Text)
+  | take_ribbon(Ribbon?)
+  | drop_ribbon
+  | dance(Move)
+  | tuck(Text)
+  | ask(dancer: Text, move: Move)
 
 // A step as a player words it. The neighbor to pass is given by their side, name or ribbon.
 pub data Move { pass: Pass, neighbor: Neighbor }
@@ -30,6 +36,7 @@ pub fn parse(line: Str) -> Command fails Refusal {
     "over" | "under" => {
       :act(:dance(parse_move(line.words().list()) else fail Refusal.usage("{verb} left")))
     }
+    "ask" => :act(parse_request(rest) else fail Refusal.usage("ask Hodge over left"))
     "quit" => :quit
     else => fail Refusal.unknown_command
   }
@@ -48,6 +55,17 @@ fn parse_ribbon(text: Str) -> Ribbon? fails Refusal {
     ["a"] if text.ends_with("ribbon") => none
     [word] if ring.ribbon_called(word) is some(ribbon) => ribbon
     else => fail Refusal.usage("take, take gold or take G")
+  }
+}
+
+// Reads "Hodge over left", or more politely, "Hodge to go over left".
+fn parse_request(text: Str) -> Action? {
+  words = text.words().list()
+  match words {
+    [dancer, _, _] | [dancer, "to", "go" | "pass" | "dance", _, _] => {
+      :ask(dancer, try parse_move(words.last_items(2)))
+    }
+    else => none
   }
 }
 
@@ -78,3 +96,8 @@ expect parse("under Bob") == :act(:dance(Move { pass: :under, neighbor: :called(
 expect parse(each("take puce", "over", "under left right")) fails :usage(_)
 expect parse(each("look", "look up", "l 1")) == :view(:look(1))
 expect parse(each("look 0", "look -1", "look down")) fails :usage(_)
+
+expect parse(each("ask H under right", "ask H to go under right"))
+  == :act(:ask("H", Move { pass: :under, neighbor: :on(:right) }))
+
+expect parse(each("ask", "ask Hodge", "ask Hodge about cider")) fails :usage(_)

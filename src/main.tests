@@ -182,3 +182,46 @@ test "a note that only a thumb holds falls when its author lets go, however that
       .ends_with("turnips\"\n*** It slipped out before anyone had buried it.\n")
   })
 }
+
+test "a villager dances when asked, and a player can't be made to" {
+  with_server(() => {
+    join(["Ann", "Bob"])
+    _ = play("Ann", ["take A", "tuck I like turnips", "over right"]) + hear("Bob")
+    expect send("Bob", "ask Ann over left") == "Bob asks Ann (A) to go over Barnaby (B).\n"
+    expect send("Bob", "ask amber over left") == "Bob asks Ann (A) to go over Barnaby (B).\n"
+    expect send("Bob", "ask Agnes over left").starts_with("Nobody called Agnes")
+    expect order_seen_by("Bob") == "BACDEFGH"
+
+    expect send("Bob", "ask barnaby to go under Ann").ends_with("*** Freed by Bob and Barnaby.\n")
+    expect order_seen_by("Bob") == "ABCDEFGH"
+  })
+}
+
+test "when two players undo the last pin at once, the note falls once and the second step crosses" {
+  with_server(() => {
+    join(["Ann", "Bob", "Cy"])
+    _ = play("Ann", ["take A", "tuck I like turnips", "over right"]) + play("Bob", ["take B"])
+    _ = simulate(only: [], () => {
+      tasks.all(() => send("Ann", "over Bob"), () => send("Bob", "under Ann"))
+    })
+
+    heard = hear("Cy")
+    expect heard.count("I like turnips") == 1
+    expect heard.ends_with("The ribbons cross.\n")
+    expect order_seen_by("Cy") == "BACDEFGH"
+  })
+}
+
+test "whatever fails, a secret is either still pinned or has fallen, and what was announced is kept" {
+  with_server(() => {
+    join(["Ann"])
+    _ = play("Ann", ["take A", "tuck I like turnips", "over right"])
+    heard = simulate(() => send("Ann", "over left"))
+
+    join(["Bob"])
+    has_fallen = send("Bob", "gossip").contains("turnips")
+    expect send("Bob", "notes").contains("Ann's note") == not has_fallen
+    expect order_seen_by("Bob") == if has_fallen { "ABCDEFGH" } else { "BACDEFGH" }
+    expect has_fallen or not heard.contains("turnips")
+  })
+}

@@ -18,6 +18,7 @@ const help: Text = """
   tuck WORDS           hide a secret under your ribbon, and then dance to bury it
   over SIDE            pass over a neighbor: `over left`, `over Hodge`, `over H`
   under SIDE           pass under a neighbor
+  ask NAME over SIDE   coax someone to dance (or `under`); villagers always will
   drop                 give your ribbon back
   notes                see whose notes are hidden, and how deep
   gossip               hear the last notes that fell
