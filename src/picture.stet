@@ -1,11 +1,11 @@
 // Draws the braid, unrolled from the pole, with the oldest crossings at the top.
 //
-//     A   B   C      Ribbons slant past each other, and the letter where they meet is the one on
+//     A>  B   C      Ribbons slant past each other, and the letter where they meet is the one on
 //      \ /    |      top. The two edges of the picture join behind the pole, so a crossing there
 //       A     |      is drawn half at each edge.
-//      / \    |
+//      / \    |      A > is the corner of a note, which the margin numbers.
 //     B   A   C
-import ./braid { Braid, Crossing }
+import ./braid { Braid, Crossing, NoteId }
 import ./ring { Place, Ribbon, ribbon_count }
 
 const rows_per_page = 5
@@ -45,7 +45,8 @@ pub fn draw(braid: Braid, page: Int) -> List<Text> {
   var order = List.filled_by(ribbon_count, place => braid.ribbon_at(place))
   for row in rows[..first] { order = order_above(row, order) }
 
-  var lines: List<Text> = [letters(order, _ => true)]
+  var lines = List<Text>()
+  lines.push(letters(order, _ => true, place => if page == 1 { braid.held[place] } else { none }))
   for at in first..end {
     row = rows[at]
     lines.push(slants(row, '/', '\\'))
@@ -53,7 +54,11 @@ pub fn draw(braid: Braid, page: Int) -> List<Text> {
     lines.push(meetings(row, order))
     lines.push(slants(row, '\\', '/'))
     lines.push(
-      letters(order, place => at == end - 1 or crosses(row, place) or crosses(rows[at + 1], place))
+      letters(
+        order,
+        place => at == end - 1 or crosses(row, place) or crosses(rows[at + 1], place),
+        place => note_above(row, place),
+      )
     )
   }
 
@@ -68,14 +73,24 @@ fn order_above(row: Row, below: [Ribbon]) -> List<Ribbon> {
 
 fn crosses(row: Row, place: Place) -> Bool { row.any(crossing => crossing.touches(place)) }
 
+fn note_above(row: Row, place: Place) -> NoteId? {
+  crossing = try row.first_where(it => it.touches(place))
+  if place == crossing.left { crossing.left_note } else { crossing.right_note }
+}
+
 // A ribbon that's only hanging straight isn't named again, so that the crossings stand out.
-fn letters(order: [Ribbon], is_named: fn(Place) -> Bool) -> Text {
-  var line = Line {}
+fn letters(order: [Ribbon], is_named: fn(Place) -> Bool, note_at: fn(Place) -> NoteId?) -> Text {
+  var line = Line {}, captions = List<Text>()
   for place, ribbon in order {
     line.cells[column_of(place)] = if is_named(place) { ribbon.letter()[0] } else { '|' }
+    if note_at(place) is some(note) {
+      line.cells[column_of(place) + 1] = '>'
+      captions.push("#{Int(note)} under {ribbon.letter()}")
+    }
   }
 
-  line.text()
+  if captions.is_empty() { return line.text() }
+  "{line.text().pad_end(width + 3)}{captions.join(", ")}"
 }
 
 fn slants(row: Row, on_left: u8, on_right: u8) -> Text {

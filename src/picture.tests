@@ -25,6 +25,21 @@ test "the letter where two ribbons meet is the one on top, behind the pole too" 
   ]
 }
 
+test "paper corners poke out above the crossing that pins them, or at a dancer's thumb" {
+  var braid = Braid.new()
+  braid.tuck(7, NoteId(1))
+  braid.tuck(0, NoteId(2))
+  _ = braid.dance(Step { from: 7, pass: :under, toward: :right })
+  braid.tuck(2, NoteId(3))
+  expect draw(braid, 1) == [
+    `  A>  B   C   D   E   F   G   H>   #2 under A, #1 under H`,
+    ` /    |   |   |   |   |   |    \`,
+    `A     |   |   |   |   |   |     A`,
+    ` \    |   |   |   |   |   |    /`,
+    `  H   B   C>  D   E   F   G   A    #3 under C`,
+  ]
+}
+
 // Reads a page as a player would, and returns steps that would weave it.
 fn steps_shown(lines: [Text]) -> List<Step> {
   var steps = List<Step>()
