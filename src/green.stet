@@ -18,6 +18,7 @@ pub data Visitor { name: Text, ribbon: Ribbon? = none }
 pub type Green {
   pub braid: Braid = Braid.new(),
   pub secrets: Secrets = Secrets.new(),
+  pub rumors_told: Size = 0,
   pub readonly visitors: store.Table<VisitId, Visitor, store.Unsaved> = store.Table(),
 
   // What everyone has been told, numbered from 0. Each connection follows it at its own pace.

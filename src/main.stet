@@ -1,4 +1,4 @@
-// maypole --listen HOST:PORT [--data DIR]
+// maypole --listen HOST:PORT [--data DIR] [--no-rumors]
 //
 // Secrets in the Maypole, a game for any line-by-line TCP client. README.md says how to play.
 
@@ -7,18 +7,18 @@ import net
 import system
 import tasks
 import server/listener
-import server/rules
 import server/saved_state
-import ./actions
 import ./green { database }
 import ./talk
+import ./village
 
 data Options is cli.Cli {
-  listen: net.Address,  // where players connect
-  data: cli.File?,      // the folder that holds the maypole (data by default)
+  listen: net.Address,      // where players connect
+  data: cli.File?,          // the folder that holds the maypole (data by default)
+  no_rumors: Bool = false,  // the villagers hide no secrets of their own
 }
 
-fn serve(address: net.Address) {
+fn serve(address: net.Address, has_rumors: Bool) {
   has_listened = listener.serve(
     address.host,
     address.port,
@@ -26,6 +26,7 @@ fn serve(address: net.Address) {
     port => Console.line("listening on {address.line_with_port(port)}"),
     connection => talk.handle_connection(edit connection),
     talk.send_goodbye,
+    background: () => village.run(has_rumors),
   )
   if not has_listened { tasks.quit(1) }
 }
@@ -34,8 +35,9 @@ fn main() {
   system.private_file_modes()  // so that this machine's other users can't read the secrets
   options = cli.read<Options>("maypole")
   folder: Path = options.data?.path() else "data"
+  has_rumors = not options.no_rumors
   with saved_state.Store = database.open_in(folder) {
-    database.change(rules.no_caller(), (green, _) => actions.open_green(edit green))
-    database.upkeep().run(() => serve(options.listen))
+    village.open(has_rumors)
+    database.upkeep().run(() => serve(options.listen, has_rumors))
   }
 }

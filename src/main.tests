@@ -1,11 +1,12 @@
 // These tests run the real main on a simulated network, disk and clock.
 import tasks
-import server/scenarios { checkpoint, close, power_loss, start, send_sigterm, write_bytes }
+import server/scenarios { checkpoint, close, power_loss, start, wait, send_sigterm, write_bytes }
 
 with scenarios
 
+// The pole begins bare.
 fn with_server(scenario: fn()) {
-  scenarios.run(main, settings: ["--listen", "127.0.0.1:8090"], scenario)
+  scenarios.run(main, settings: ["--listen", "127.0.0.1:8090", "--no-rumors"], scenario)
 }
 
 // Sends a line on the named connection, which stays open, and returns what arrives.
@@ -223,5 +224,33 @@ test "whatever fails, a secret is either still pinned or has fallen, and what wa
     expect send("Bob", "notes").contains("Ann's note") == not has_fallen
     expect order_seen_by("Bob") == if has_fallen { "ABCDEFGH" } else { "BACDEFGH" }
     expect has_fallen or not heard.contains("turnips")
+  })
+}
+
+// Reads the lowest crossing off the picture, and asks its top ribbon to go back over the other.
+fn next_request(picture: Str) -> Text? {
+  lines = picture.lines()
+  meetings = try lines.get(lines.size - 5)
+  column = try meetings.bytes.find_where(byte => byte.is_letter())
+  top = meetings[column]
+  is_on_right = lines[lines.size - 3][(column + 2) % 32] == top
+  "ask {Char(top)} over {if is_on_right { "left" } else { "right" }}"
+}
+
+test "a lone visitor can unpick the villagers' secrets, and finds new ones on another day" {
+  scenarios.run(main, settings: ["--listen", "127.0.0.1:8090"], () => {
+    expect send("Ann", "Ann").count("is pinned by") == 3
+    var heard = ""
+    for _ in 0..10 {
+      heard += send("Ann", next_request(send("Ann", "look")) else "look")
+    }
+
+    expect heard.count("A note flutters down!") == 3
+    expect heard.count("Freed by Ann") == 3
+    expect order_seen_by("Ann") == "ABCDEFGH"
+
+    close("Ann")
+    wait(1m)
+    expect send("Ann", "Ann").contains("Agnes's note #4 is pinned by")
   })
 }

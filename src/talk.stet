@@ -39,6 +39,11 @@ pub fn handle_connection(edit connection: Connection) {
   visit = Visit { id: VisitId(Random.bytes(8).le64(0) else panic("there are eight bytes")) }
   connection.send(views.greeting)
   var heard = arrive(edit connection, visit.id) else return
+  arrival = database.state()
+  welcome = views.welcome(arrival, visit.id)
+  send_news(edit connection, arrival, edit heard)
+  connection.send(welcome)
+
   connection.idle_timeout = forever  // A visitor may only listen. TCP keepalive drops a dead one.
   loop {
     send_news(edit connection, database.state(), edit heard)

@@ -36,6 +36,11 @@ const help: Text = """
 
   """
 
+pub fn welcome(green: Green, visit: VisitId) -> Text {
+  hint = "Type `take` for a ribbon, `look` to look up again, or `help` to learn the dance."
+  "\n{look(green, visit, 1)}\n{notes(green)}{hint}\n"
+}
+
 pub fn show(green: Green, visit: VisitId, view: View) -> Text {
   match view {
     :help => help
