@@ -7,14 +7,16 @@ import ./refusal { Refusal }
 import ./ring { Place, Ribbon, Side, Step }
 import ./villagers
 
+const time_to_doze_off = 10m
+
 // After a crash the players are gone, so nothing pins the notes that were under their thumbs.
 pub fn open_green(edit green: Green) {
   for place in 0..ring.ribbon_count { lift_thumb(edit green, place) }
 }
 
-pub fn arrive(edit green: Green, visit: VisitId, name: Str) fails Refusal {
+pub fn arrive(edit green: Green, visit: VisitId, name: Str, now: Moment) fails Refusal {
   names.check(name)
-  green.add_visitor(visit, name)
+  green.add_visitor(visit, name, now)
   green.announce("{name} strolls onto the green.")
 }
 
@@ -26,7 +28,18 @@ pub fn leave(edit green: Green, visit: VisitId) {
   green.remove_visitor(visit)
 }
 
-pub fn perform(edit green: Green, visit: VisitId, action: Action) fails Refusal {
+// Otherwise two neighbors who had walked away from their screens could pin a note for good.
+pub fn relieve_dozers(edit green: Green, now: Moment) {
+  for (visit, visitor) in green.visitors.all().to_list() {
+    if visitor.ribbon is some(ribbon) and now - visitor.last_action >= time_to_doze_off {
+      green.announce("{visitor.name} has dozed off.")
+      let_go(edit green, visit, ribbon)
+    }
+  }
+}
+
+pub fn perform(edit green: Green, visit: VisitId, action: Action, now: Moment) fails Refusal {
+  green.mark_active(visit, now)
   name = green.visitor(visit).name
   match action {
     :say(words) => green.announce("{name} says: {words}")

@@ -13,7 +13,7 @@ const max_news = 1_000  // A listener who falls further behind than this misses 
 // One connection's stay on the green.
 pub type VisitId = distinct u64
 
-pub data Visitor { name: Text, ribbon: Ribbon? = none }
+pub data Visitor { name: Text, last_action: Moment, ribbon: Ribbon? = none }
 
 pub type Green {
   pub braid: Braid = Braid.new(),
@@ -51,9 +51,13 @@ pub fn Green.visitor_named(self, name: Str) -> Visitor? {
   @visitors.all().values().first_where(visitor => names.same(visitor.name, name))
 }
 
-pub fn Green.add_visitor(edit self, visit: VisitId, name: Str) fails Refusal {
+pub fn Green.add_visitor(edit self, visit: VisitId, name: Str, now: Moment) fails Refusal {
   if @visitor_named(name) is not none { fail Refusal.name_taken }
-  @visitors.insert(visit, Visitor { name })
+  @visitors.insert(visit, Visitor { name, last_action: now })
+}
+
+pub fn Green.mark_active(edit self, visit: VisitId, now: Moment) {
+  @visitors.put(visit, Visitor { ..@visitor(visit), last_action: now })
 }
 
 pub fn Green.remove_visitor(edit self, visit: VisitId) { @visitors.remove(visit) }

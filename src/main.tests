@@ -1,6 +1,7 @@
 // These tests run the real main on a simulated network, disk and clock.
 import tasks
 import server/scenarios { checkpoint, close, power_loss, start, wait, send_sigterm, write_bytes }
+import ./villagers
 
 with scenarios
 
@@ -252,5 +253,29 @@ test "a lone visitor can unpick the villagers' secrets, and finds new ones on an
     close("Ann")
     wait(1m)
     expect send("Ann", "Ann").contains("Agnes's note #4 is pinned by")
+  })
+}
+
+test "a player who dozes off loses their ribbon, and one who keeps talking doesn't" {
+  with_server(() => {
+    join(["Ann", "Bob"])
+    _ = play("Ann", ["take A", "tuck I like turnips"]) + play("Bob", ["take B"])
+    wait(9m)
+    expect not send("Bob", "say still here").contains("dozed")
+
+    wait(2m)
+    heard = hear("Bob")
+    expect heard.contains("Ann has dozed off.\nAgnes takes the amber ribbon back from Ann.\n")
+    expect heard.contains("I like turnips")
+    expect not heard.contains("Bob has dozed")
+    expect send("Ann", "take").ends_with("Ann takes the amber ribbon (A) from Agnes.\n")
+  })
+}
+
+test "the villagers chatter when the green is quiet" {
+  with_server(() => {
+    join(["Ann"])
+    wait(100s)
+    expect villagers.chatter.has(hear("Ann").trim_end())
   })
 }

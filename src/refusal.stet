@@ -24,7 +24,7 @@ pub fn Refusal.message(self) -> Text {
     :no_ribbon => "You have no ribbon. Type `take` to get one."
     :has_ribbon => "You have a ribbon already. To change it, `drop` it first."
     :ribbon_taken(holder) => "{holder} has that ribbon."
-    :no_spare_ribbon => "Players have all eight ribbons. One will come free before long."
+    :no_spare_ribbon => "Players have all eight ribbons. You can still `ask` them to dance."
     :not_dancing(name) => "Nobody called {name} is holding a ribbon. Type `who` to see who is."
     :not_beside(dancer, other) => "{dancer} isn't next to {other}."
     :pole_is_full => "The braid has reached the ground. Something has to be undone first."

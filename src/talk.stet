@@ -72,7 +72,7 @@ pub fn handle_connection(edit connection: Connection) {
 fn act(edit connection: Connection, visit: VisitId, action: Action) {
   database.change(
     rules.no_caller(),
-    (green, _) => actions.perform(edit green, visit, action),
+    (green, tx) => actions.perform(edit green, visit, action, tx.now),
   ) catch e {
     match e {
       Refusal(refusal) => connection.send("{refusal.message()}\n")
@@ -88,9 +88,9 @@ fn arrive(edit connection: Connection, visit: VisitId) -> Int? {
     connection.send("What's your name?\n")
     connection.mark_idle()
     name = printable(connection.read_line(max_line_size)) else ""
-    return database.change(rules.no_caller(), (green, _) => {
+    return database.change(rules.no_caller(), (green, tx) => {
       first_news = green.news_end()
-      actions.arrive(edit green, visit, name)
+      actions.arrive(edit green, visit, name, tx.now)
       first_news
     }) catch e {
       match e {

@@ -4,6 +4,7 @@ import server/rules
 import ./actions
 import ./green { database }
 import ./mischief
+import ./villagers
 
 const tick = 45s
 
@@ -16,9 +17,17 @@ pub fn open(has_rumors: Bool) {
 }
 
 pub fn run(has_rumors: Bool) {
-  while tasks.sleep(tick) is :woke {
-    database.change(rules.no_caller(), (green, _) => {
+  loop {
+    heard = database.state().news_end()
+    if tasks.sleep(tick) is not :woke { return }
+
+    remark = villagers.chatter[Random.below(villagers.chatter.size)]
+    database.change(rules.no_caller(), (green, tx) => {
+      actions.relieve_dozers(edit green, tx.now)
       if has_rumors { mischief.make_if_due(edit green) }
+
+      // The villagers only fill a silence.
+      if green.visitors.size() > 0 and not green.has_news(heard) { green.announce(remark) }
     }) catch e {
       Log.line("can't save the villagers' doings: {e}")
     }

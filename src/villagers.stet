@@ -32,3 +32,22 @@ pub fn assent(ribbon: Ribbon, turn: Int) -> Text {
 
   sayings[turn.floor_mod(sayings.size)]
 }
+
+pub const chatter: List<Text> = [
+  "Agnes says: Last on, first off, dear. It's the same with petticoats.",
+  "Agnes says: In my day we had forty ribbons, and nothing to hide.",
+  "Barnaby says: What's on top stays on top. That's how you get a knot out.",
+  "Barnaby says: Off the left edge and back on the right. Like sailing round the world!",
+  "Cicely says: I never repeat gossip, so listen carefully the first time.",
+  "Cicely says: I saw a corner of one, and I'm sure it said 'goat'.",
+  "Dunstan says: All that is hidden shall be made known. Not mine, ideally.",
+  "Dunstan says: To go round the wrong way once is human. Twice is suspicious.",
+  "Edith says: You only have to `ask`, you know. We can't read minds.",
+  "Edith says: That marrow won fair and square.",
+  "Fulke snores, with one eye slightly open.",
+  "Fulke says: Is it still May?",
+  "Godiva says: If you want a thing buried, keep dancing. I always have.",
+  "Godiva pats her hair. Somewhere, a horse shivers.",
+  "Hodge says: Rain by Tuesday. Or after.",
+  "Hodge's goat eyes the lowest note, and thinks better of it.",
+]
