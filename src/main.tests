@@ -1,6 +1,8 @@
 // These tests run the real main on a simulated network, disk and clock.
 import tasks
-import server/scenarios { checkpoint, close, power_loss, start, wait, send_sigterm, write_bytes }
+import server/scenarios {
+  checkpoint, close, power_loss, set_disk_fault, start, wait, send_sigterm, write_bytes,
+}
 import ./villagers
 
 with scenarios
@@ -277,5 +279,36 @@ test "the villagers chatter when the green is quiet" {
     join(["Ann"])
     wait(100s)
     expect villagers.chatter.has(hear("Ann").trim_end())
+  })
+}
+
+test "a flood of lines is slowed down, and none is dropped" {
+  with_server(() => {
+    join(["Ann", "Bob"])
+    _ = write_bytes("Ann", "say spam\n".repeat(100), 1s)
+    early = send("Bob", "say excuse me")
+    expect early.contains("Bob says: excuse me")
+    expect early.count("spam") < 50
+
+    wait(20s)
+    expect (early + hear("Bob")).count("spam") == 100
+  })
+}
+
+test "nothing is announced while the disk is full, and a departure is completed afterward" {
+  with_server(() => {
+    join(["Ann", "Bob"])
+    _ = play("Ann", ["take A", "tuck I like turnips"]) + hear("Bob")
+    set_disk_fault(:full)
+    expect send("Ann", "over right").contains("couldn't save that, so nothing happened")
+    close("Ann")
+    expect hear("Bob") == ""
+    expect order_seen_by("Bob") == "ABCDEFGH"
+
+    set_disk_fault(:ok)
+    wait(10s)
+    heard = hear("Bob")
+    expect heard.starts_with("Ann wanders off.")
+    expect heard.count("I like turnips") == 1
   })
 }

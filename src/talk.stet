@@ -1,6 +1,7 @@
 // Handles one connection. A player hears of a change only once it's safely on disk.
 import error
 import net
+import rate_limit { Bucket, BucketLimit }
 import tasks
 import unicode
 import server/listener { Connection }
@@ -13,6 +14,9 @@ import ./views
 
 const max_line_size = 500
 const time_to_give_name = 5m
+
+// This is faster than anyone types, but keeps one pasted flood from drowning out the green.
+const pace: BucketLimit = BucketLimit { n: 5, per: 1s, burst: 30 }
 
 pub const options: listener.Options = listener.Options {
   max_connections: 256,
@@ -45,10 +49,12 @@ pub fn handle_connection(edit connection: Connection) {
   connection.send(welcome)
 
   connection.idle_timeout = forever  // A visitor may only listen. TCP keepalive drops a dead one.
+  var breath = Bucket.full(pace, Clock.monotonic())
   loop {
     send_news(edit connection, database.state(), edit heard)
     line = read_line_or_news(edit connection, heard) else continue
     if line.is_empty() { continue }
+    keep_pace(edit connection, edit breath)
     command = commands.parse(line) catch refusal {
       connection.send("{refusal.message()}\n")
       continue
@@ -65,6 +71,14 @@ pub fn handle_connection(edit connection: Connection) {
       :act(action) => act(edit connection, visit.id, action)
       :quit => return connection.send("The music fades behind you.\n")
     }
+  }
+}
+
+// Delays a line that has come too soon.
+fn keep_pace(edit connection: Connection, edit breath: Bucket) {
+  while breath.try_take(pace, Clock.monotonic()) is :wait(delay) {
+    connection.flush()
+    if tasks.sleep(delay) is not :woke { fail listener.EndReason.draining }
   }
 }
 
