@@ -242,7 +242,7 @@ fn next_request(picture: Str) -> Text? {
 
 test "a lone visitor can unpick the villagers' secrets, and finds new ones on another day" {
   scenarios.run(main, settings: ["--listen", "127.0.0.1:8090"], () => {
-    expect send("Ann", "Ann").count("is pinned by") == 3
+    expect send("Ann", "Ann").contains("The pole is keeping 3 secrets.")
     var heard = ""
     for _ in 0..10 {
       heard += send("Ann", next_request(send("Ann", "look")) else "look")
@@ -254,7 +254,8 @@ test "a lone visitor can unpick the villagers' secrets, and finds new ones on an
 
     close("Ann")
     wait(1m)
-    expect send("Ann", "Ann").contains("Agnes's note #4 is pinned by")
+    join(["Ann"])
+    expect send("Ann", "notes").contains("Agnes's note #4 is pinned by")
   })
 }
 

@@ -37,8 +37,13 @@ const help: Text = """
   """
 
 pub fn welcome(green: Green, visit: VisitId) -> Text {
-  hint = "Type `take` for a ribbon, `look` to look up again, or `help` to learn the dance."
-  "\n{look(green, visit, 1)}\n{notes(green)}{hint}\n"
+  """
+
+    {look(green, visit, 1)}
+    The pole is keeping {green.secrets.notes().size.with_noun("secret", "secrets")}.
+    Type `take` for a ribbon, `notes` for the mischief, or `help` to learn the dance.
+
+    """
 }
 
 pub fn show(green: Green, visit: VisitId, view: View) -> Text {
