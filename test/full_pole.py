@@ -1,0 +1,82 @@
+#!/usr/bin/env python3
+"""Runs the built server at its limits: 200 of the longest secrets under 1,000 crossings, with a
+crowd watching. The server is killed, and then the whole tangle is danced out."""
+import os
+import socket
+import subprocess
+
+PORT = int(os.environ["PORT"])
+NOTES, CROSSINGS, CROWD = 200, 1000, 240
+
+
+def start():
+    server = subprocess.Popen(
+        [os.environ["PROGRAM"], "--listen", f"127.0.0.1:{PORT}", "--no-rumors"],
+        stdout=subprocess.PIPE,
+    )
+    assert server.stdout.readline().startswith(b"listening")
+    return server
+
+
+class Player:
+    count = 0
+
+    def __init__(self):
+        Player.count += 1
+        self.name = f"Player{Player.count:010}"
+        self.socket = socket.create_connection(("127.0.0.1", PORT), timeout=60)
+        self.lines = self.socket.makefile(encoding="utf-8")
+        self.socket.sendall(f"{self.name}\r\n".encode())
+
+    def play(self, commands):
+        """Sends the commands, goes home, and returns everything that was heard."""
+        self.socket.sendall("".join(f"{line}\r\n" for line in [*commands, "quit"]).encode())
+        heard = self.lines.read()
+        self.lines.close()
+        self.socket.close()
+        return heard
+
+
+def secret(number):
+    return f"secret {number} ".ljust(495, "x")
+
+
+server = start()
+try:
+    # Amber goes round and round the pole, so each crossing pins every note before it.
+    for number in range(NOTES):
+        heard = Player().play(["take A", f"tuck {secret(number)}"] + ["over right"] * 5)
+        assert "That buries" in heard and "xxx" not in heard, heard
+
+    heard = Player().play(["ask A over right", "look 200", "notes"])
+    assert "The braid has reached the ground" in heard, heard
+    assert "garland" in heard and "#1 under A" in heard, heard
+    assert f"note #1 is pinned by {CROSSINGS:,} crossings" in heard, heard
+
+    server.kill()
+    server.wait()
+    server = start()
+
+    # Each visit undoes five crossings, so the deepest notes collect the most helpers there can be.
+    for number in reversed(range(NOTES)):
+        if number == 4:
+            crowd = [Player() for _ in range(CROWD)]
+            for watcher in crowd:
+                while "strolls onto the green" not in watcher.lines.readline():
+                    pass
+
+        heard = Player().play(["ask A over left"] * 5)
+        assert heard.count("flutters down") == 1 and secret(number) in heard, heard
+
+    heard = Player().play(["look", "notes", "gossip"])
+    assert "The pole has no secrets" in heard and "and many others" in heard, heard
+    assert "~\n  A   B   C   D   E   F   G   H\n" in heard and "\\" not in heard, heard
+
+    for watcher in crowd:
+        heard = watcher.play([])
+        assert all(heard.count(secret(number)) == 1 for number in range(5)), heard
+
+    server.terminate()
+    assert server.wait(10) == 0
+finally:
+    server.kill()
