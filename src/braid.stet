@@ -5,6 +5,8 @@
 //
 // A note is tucked under one ribbon, and is held by a thumb until that ribbon next crosses another.
 // From then on it's stored in that crossing, so there's no way to record a note that nothing pins.
+part braid_rules
+
 import server/store
 import ./ring { beside, Place, Ribbon, ribbon_count, Side, Step }
 
@@ -22,6 +24,10 @@ pub data Crossing {
 
 // Returns the notes that this crossing lies directly on.
 pub fn Crossing.notes(self) -> List<NoteId> {
+  claim every note: NoteId {
+    result.count(each => each == note) == copies_under(self, note)
+  }
+
   var notes = List<NoteId>()
   if @left_note is some(note) { notes.push(note) }
   if @right_note is some(note) { notes.push(note) }
@@ -52,14 +58,28 @@ pub fn Braid.new() -> Braid { Braid {} }
 
 // Follows a place's ribbon up to the top of the pole, to see which it is.
 pub fn Braid.ribbon_at(self, place: Place) -> Ribbon {
+  claim Int(result) == origin(@crossings, place)
+
   var above: Place = place
-  for crossing in reverse @crossings { above = crossing.across(above) }
+  for at, crossing in reverse @crossings {
+    invariant origin(@crossings[..at], above) == origin(@crossings, place)
+
+    above = crossing.across(above)
+  }
+
   Ribbon.all[above]
 }
 
 pub fn Braid.place_of(self, ribbon: Ribbon) -> Place {
+  claim origin(@crossings, result) == Int(ribbon)
+
   var place: Place = Int(ribbon)
-  for crossing in @crossings { place = crossing.across(place) }
+  for at, crossing in @crossings {
+    invariant origin(@crossings[..at], place) == Int(ribbon)
+
+    place = crossing.across(place)
+  }
+
   place
 }
 
@@ -76,6 +96,55 @@ pub type Outcome =
   | undone(fallen: List<NoteId>, loosened: List<NoteId>)  // `loosened` includes the fallen.
 
 pub fn Braid.dance(edit self, step: Step) -> Outcome fails PoleIsFull {
+  // A step that reverses a loose crossing removes just that one, and the notes under it fall.
+  claim every at in 0..(old @crossings).size {
+    if undoes(old self, step, at) {
+      succeeds
+        and @crossings == (old @crossings)[..at] + (old @crossings)[at + 1..]
+        and fallen_by(result) == (old @crossings)[at].notes()
+    }
+  }
+
+  // Any other step adds one crossing, which the same dancer can reverse by going back the same way.
+  // Nothing falls.
+  claim if succeeds and not (any at in 0..(old @crossings).size { undoes(old self, step, at) }) {
+    @crossings.size == (old @crossings).size + 1
+      and @crossings[..@crossings.size - 1] == old @crossings
+      and undoes(
+        self,
+        Step { from: step.to(), pass: step.pass, toward: step.toward.opposite() },
+        @crossings.size - 1,
+      )
+      and result is not :undone(_, _)
+  }
+
+  // The two dancers change places, and take their thumbs off. Nobody else moves.
+  claim if succeeds {
+    every place in 0..8 {
+      origin(@crossings, place) == origin(old @crossings, swapped(place, step.from, neighbor(step)))
+    }
+  }
+
+  claim if succeeds {
+    every place in 0..8 {
+      @held[place]
+        == if place == step.from or place == neighbor(step) { none } else { (old @held)[place] }
+    }
+  }
+
+  // No note is lost or copied, and none falls while it's still on the pole.
+  claim if succeeds {
+    every note: NoteId {
+      copies(self, note) + fallen_by(result).count(fallen => fallen == note)
+        == copies(old self, note)
+    }
+  }
+
+  // Only a full pole refuses a step, and never one that buries a note.
+  claim if fails {
+    identical(self, old self) and @crossings.size >= 1_000 and @held[step.from] is none
+  }
+
   crossing = @crossing_for(step)
 
   // Paper wedges the ribbons apart, so a step across a held note never undoes anything. It's
@@ -90,6 +159,14 @@ pub fn Braid.dance(edit self, step: Step) -> Outcome fails PoleIsFull {
   var outcome = Outcome.crossed
   if @loose_crossing_under(crossing) is some(index) {
     if @crossings[index].top_heads != crossing.top_heads {
+      prove undoes(self, step, index)
+      prove every place in 0..8 {
+        origin(@crossings[..index] + @crossings[index + 1..], place)
+          == origin(@crossings, swapped(place, step.from, neighbor(step)))
+      } by {
+        removal_swaps(@crossings, index, place)
+      }
+
       loosened = @notes_pinned_by(index)
       return :undone(@crossings.remove(index).notes(), loosened)
     }
@@ -122,13 +199,25 @@ fn Braid.loose_crossing_under(self, crossing: Crossing) -> Size? {
 
 pub fn Braid.tuck(edit self, place: Place, note: NoteId) fails PoleIsFull {
   require @held[place] is none
+  claim succeeds == ((old @crossings).size < 1_000)
+  claim @crossings == old @crossings
+  claim every other in 0..8 {
+    @held[other] == if succeeds and other == place { note } else { (old @held)[other] }
+  }
 
   if @is_full() { fail PoleIsFull {} }
   @held[place] = note
 }
 
 // Returns the note that falls, if there was one under that thumb.
-pub fn Braid.lift_thumb(edit self, place: Place) -> NoteId? { @held[place].take() }
+pub fn Braid.lift_thumb(edit self, place: Place) -> NoteId? {
+  claim result == (old @held)[place] and @crossings == old @crossings
+  claim every other in 0..8 {
+    @held[other] == if other == place { none } else { (old @held)[other] }
+  }
+
+  @held[place].take()
+}
 
 pub fn Braid.notes(self) -> List<NoteId> {
   @crossings.flat_map(crossing => crossing.notes()) + @held.filter_map(note => note)

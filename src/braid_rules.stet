@@ -1,0 +1,108 @@
+// The words that the braid's claims use. They're written apart from the code that they judge.
+part of braid
+
+// Whether a crossing involves the ribbon at a place.
+spec fn involves(crossing: Crossing, place: Int) -> Bool {
+  place == crossing.left or place == (crossing.left + 1) % 8
+}
+
+// Whether no later crossing involves either of this one's ribbons.
+spec fn is_loose(crossings: [Crossing], at: Int) -> Bool {
+  0 <= at < crossings.size and every later in at + 1..crossings.size {
+    not involves(crossings[later], crossings[at].left)
+      and not involves(crossings[later], (crossings[at].left + 1) % 8)
+  }
+}
+
+spec fn neighbor(step: Step) -> Int {
+  (step.from + if step.toward is :right { 1 } else { 7 }) % 8
+}
+
+// Whether a step swaps a crossing's two ribbons back, and keeps the top one on top.
+spec fn reverses(step: Step, crossing: Crossing) -> Bool {
+  top_is_at = if crossing.top_heads is :right { (crossing.left + 1) % 8 } else { crossing.left }
+  involves(crossing, step.from)
+    and involves(crossing, neighbor(step))
+    and (step.pass is :over) == (step.from == top_is_at)
+}
+
+// Whether this step, on this braid, ought to undo the crossing at `at`.
+spec fn undoes(braid: Braid, step: Step, at: Int) -> Bool {
+  is_loose(braid.crossings, at)
+    and reverses(step, braid.crossings[at])
+    and braid.held[step.from] is none
+    and braid.held[neighbor(step)] is none
+}
+
+spec fn copies_under(crossing: Crossing, note: NoteId) -> Int {
+  (if crossing.left_note == note { 1 } else { 0 })
+    + (if crossing.right_note == note { 1 } else { 0 })
+}
+
+// How many times a note is on the pole, under a crossing or a thumb.
+spec fn copies(braid: Braid, note: NoteId) -> Int {
+  braid.crossings.sum(crossing => copies_under(crossing, note))
+    + braid.held.count(held => held == note)
+}
+
+spec fn fallen_by(outcome: Outcome) -> [NoteId] {
+  if outcome is :undone(fallen, _) { fallen } else { [] }
+}
+
+// The place at the top of the pole from which a place's ribbon comes down.
+spec fn origin(crossings: [Crossing], place: Int) -> Int {
+  last = crossings.last() else return place
+  origin(crossings[..crossings.size - 1], swapped(place, last.left, (last.left + 1) % 8))
+}
+
+spec fn swapped(place: Int, a: Int, b: Int) -> Int {
+  if place == a { b } else if place == b { a } else { place }
+}
+
+// Taking a loose crossing out of the middle swaps the same two dancers as if it had been the last.
+proof fn removal_swaps(crossings: [Crossing], at: Int, place: Int) {
+  require is_loose(crossings, at)
+  claim origin(crossings[..at] + crossings[at + 1..], place)
+    == origin(crossings, swapped(place, crossings[at].left, (crossings[at].left + 1) % 8))
+
+  if at < crossings.size - 1 {
+    last = crossings[crossings.size - 1]
+    removal_swaps(
+      crossings[..crossings.size - 1],
+      at,
+      swapped(place, last.left, (last.left + 1) % 8),
+    )
+  }
+}
+
+// **Any tangle can be danced out.** Nothing calls this. It's the proof, in the form of a dance that
+// uses only ordinary steps, is never refused, and ends with a bare pole.
+pub fn dance_out(edit braid: Braid) {
+  claim terminates
+  claim never panics
+  claim succeeds
+  claim braid.crossings.is_empty() and every held in braid.held { held is none }
+
+  // A step across a held note buries it, even on a full pole.
+  for place in 0..ribbon_count {
+    invariant every earlier in 0..place { braid.held[earlier] is none }
+
+    if braid.held[place] is not none {
+      _ = braid.dance(Step { from: place, pass: :over, toward: :right })
+    }
+  }
+
+  while braid.crossings.last() is some(last) {
+    invariant every held in braid.held { held is none }
+    decreases braid.crossings.size
+
+    step = Step {
+      from: last.left,
+      pass: if last.top_heads is :left { :over } else { :under },
+      toward: :right,
+    }
+
+    prove undoes(braid, step, braid.crossings.size - 1)
+    _ = braid.dance(step)
+  }
+}
