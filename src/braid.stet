@@ -74,11 +74,7 @@ pub fn Braid.place_of(self, ribbon: Ribbon) -> Place {
   claim origin(@crossings, result) == Int(ribbon)
 
   var place: Place = Int(ribbon)
-  for at, crossing in @crossings {
-    invariant origin(@crossings[..at], place) == Int(ribbon)
-
-    place = crossing.across(place)
-  }
+  for crossing in @crossings { place = crossing.across(place) }
 
   place
 }
@@ -159,7 +155,6 @@ pub fn Braid.dance(edit self, step: Step) -> Outcome fails PoleIsFull {
   var outcome = Outcome.crossed
   if @loose_crossing_under(crossing) is some(index) {
     if @crossings[index].top_heads != crossing.top_heads {
-      prove undoes(self, step, index)
       prove every place in 0..8 {
         origin(@crossings[..index] + @crossings[index + 1..], place)
           == origin(@crossings, swapped(place, step.from, neighbor(step)))

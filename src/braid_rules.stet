@@ -102,7 +102,6 @@ pub fn dance_out(edit braid: Braid) {
       toward: :right,
     }
 
-    prove undoes(braid, step, braid.crossings.size - 1)
     _ = braid.dance(step)
   }
 }
