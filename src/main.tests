@@ -313,3 +313,13 @@ test "nothing is announced while the disk is full, and a departure is completed 
     expect heard.count("I like turnips") == 1
   })
 }
+
+test "someone who gives no name is told why they're let go, and may quit" {
+  with_server(() => {
+    expect write_bytes("quitter", "quit\n", 1s).is_closed()
+    expect send("rambler", "x".repeat(501)).ends_with("That's far too long for a name.\n")
+    _ = hear("shy")
+    wait(6m)
+    expect hear("shy").starts_with("Too shy?")
+  })
+}

@@ -96,12 +96,13 @@ fn act(edit connection: Connection, visit: VisitId, action: Action) {
 }
 
 // Asks for a name until one will do. Returns the number of the first news that the visitor should
-// hear, or none if they couldn't be let in.
+// hear, or none if they quit or couldn't be let in.
 fn arrive(edit connection: Connection, visit: VisitId) -> Int? {
   loop {
     connection.send("What's your name?\n")
     connection.mark_idle()
     name = printable(connection.read_line(max_line_size)) else ""
+    if name.equals_no_case_ascii("quit") { return none }
     return database.change(rules.no_caller(), (green, tx) => {
       first_news = green.news_end()
       actions.arrive(edit green, visit, name, tx.now)
@@ -167,6 +168,9 @@ pub fn send_goodbye(socket: net.Conn, reason: listener.EndReason) {
   match reason {
     :full => _ = Net.write(socket, "The green is packed. Come back in a little while.\n")
     :draining => _ = Net.write(socket, "The fiddler packs up. The braid will keep.\n")
-    :idle | :too_long | :stopped(_) | :closed | :aborted => {}
+    // These two can only happen before the visitor has a name.
+    :idle => _ = Net.write(socket, "Too shy? Come back when you've thought of a name.\n")
+    :too_long => _ = Net.write(socket, "That's far too long for a name.\n")
+    :stopped(_) | :closed | :aborted => {}
   }
 }
