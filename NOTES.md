@@ -18,3 +18,25 @@
 5. Everyone sees the same braid, and the picture shows the real one.
 6. The braid and its notes outlast every visit, and a step that was announced survives a crash.
 7. Nobody can dance or speak as someone else.
+
+## Other rules
+- A step needs no consent from the neighbor who is passed.
+- Paper wedges ribbons apart. A step across a note that a thumb holds always buries it, even if it
+  would otherwise have undone a crossing. A thumb holds one note at a time.
+- When the server stops or crashes, everyone has left, so the notes under their thumbs fall.
+- Everyone can see who hid a note. Its author can't read it again, or take it back, except by dancing.
+- A note's helpers are all who undid a crossing that pinned it, even a twist of their own. A
+  villager who was asked is thanked along with the asker. Past 100, the earliest are "many others".
+- `gossip` has the last 20 notes that fell.
+- A player who hasn't danced, tucked, asked or spoken for ten minutes dozes off, and their ribbon
+  goes back to its villager. Looking doesn't count.
+- Villagers dance unasked only to hide three rumors, when the pole has no notes and the green is
+  empty. They have twelve, which then repeat. They chatter when the green has been quiet.
+- The pole holds 200 notes and 1,000 crossings. Once it has that many crossings, the only steps
+  allowed are those that undo one or bury a note that's already tucked.
+- A name is 2 to 16 ASCII letters or digits, beginning with a letter, and is unique among those
+  present whatever its case. Villagers' names, colors and a few of the game's words are reserved. A
+  newcomer has five minutes to give one.
+- A line is at most 500 bytes of UTF-8, with no control characters. After a burst of 30, a
+  connection's lines are slowed to five a second.
+- The green holds 256 connections. One that falls 1,000 announcements behind is told that it missed some.
