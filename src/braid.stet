@@ -136,10 +136,22 @@ pub fn Braid.dance(edit self, step: Step) -> Outcome fails PoleIsFull {
     }
   }
 
-  // Only a full pole refuses a step, and never one that buries a note.
-  claim if fails {
-    identical(self, old self) and @crossings.size >= 1_000 and @held[step.from] is none
+  // A note under either dancer's thumb is buried under that dancer's own ribbon.
+  claim if succeeds and buries(old self, step) {
+    @crossings.last() is some(added)
+      and note_under(added, step.from) == (old @held)[step.from]
+      and note_under(added, neighbor(step)) == (old @held)[neighbor(step)]
+      and result == :buried(added.notes())
   }
+
+  // A full pole refuses every step but those that bury a note or undo a crossing. No other step is
+  // refused, and one that is changes nothing.
+  claim fails
+    == ((old @crossings).size >= 1_000
+      and not buries(old self, step)
+      and not (any at in 0..(old @crossings).size { undoes(old self, step, at) }))
+
+  claim if fails { identical(self, old self) }
 
   crossing = @crossing_for(step)
 

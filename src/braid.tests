@@ -86,3 +86,14 @@ test "a note held below a full braid doesn't stop it from being undone" {
   expect braid.dance(step(1, :under, :left)) == :undone([NoteId(1)], [NoteId(1)])
   expect braid.dance(step(0, :under, :right)) == :undone([], [])
 }
+
+test "on a full pole, a step buries a neighbor's note, under the neighbor's ribbon" {
+  var braid = Braid.new()
+  for _ in 1..max_crossings { _ = braid.dance(step(4, :over, :right)) }
+  braid.tuck(0, NoteId(1))
+  _ = braid.dance(step(4, :over, :right))
+
+  expect braid.dance(step(7, :over, :right)) == :buried([NoteId(1)])
+  expect braid.crossings.last() == Crossing { left: 7, top_heads: :right, right_note: NoteId(1) }
+  expect braid.dance(step(7, :over, :right)) fails PoleIsFull {}
+}

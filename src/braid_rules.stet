@@ -26,12 +26,22 @@ spec fn reverses(step: Step, crossing: Crossing) -> Bool {
     and (step.pass is :over) == (step.from == top_is_at)
 }
 
+// Whether either dancer has a thumb on a note.
+spec fn buries(braid: Braid, step: Step) -> Bool {
+  braid.held[step.from] is not none or braid.held[neighbor(step)] is not none
+}
+
 // Whether this step, on this braid, ought to undo the crossing at `at`.
 spec fn undoes(braid: Braid, step: Step, at: Int) -> Bool {
   is_loose(braid.crossings, at)
     and reverses(step, braid.crossings[at])
     and braid.held[step.from] is none
     and braid.held[neighbor(step)] is none
+}
+
+// The note under the ribbon that comes down into a crossing from one of its two places.
+spec fn note_under(crossing: Crossing, place: Int) -> NoteId? {
+  if place == crossing.left { crossing.left_note } else { crossing.right_note }
 }
 
 spec fn copies_under(crossing: Crossing, note: NoteId) -> Int {
