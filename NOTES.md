@@ -23,6 +23,7 @@
 - A step needs no consent from the neighbor who is passed.
 - Paper wedges ribbons apart. A step across a note that a thumb holds always buries it, even if it
   would otherwise have undone a crossing. A thumb holds one note at a time.
+- The counts in `notes` are of crossings, and leave out thumbs. A thumb that's in the way adds steps.
 - When the server stops or crashes, everyone has left, so the notes under their thumbs fall.
 - Everyone can see who hid a note. Its author can't read it again, or take it back, except by dancing.
 - A note's helpers are all who undid a crossing that pinned it, even a twist of their own. A

@@ -5,7 +5,7 @@
 //
 // A note is tucked under one ribbon, and is held by a thumb until that ribbon next crosses another.
 // From then on it's stored in that crossing, so there's no way to record a note that nothing pins.
-part braid_rules
+part braid_rules, pin_rules
 
 import server/store
 import ./ring { beside, Place, Ribbon, ribbon_count, Side, Step }
@@ -136,6 +136,23 @@ pub fn Braid.dance(edit self, step: Step) -> Outcome fails PoleIsFull {
     }
   }
 
+  // A note loses one pin if the step undoes one, and just those notes are reported as loosened.
+  claim every note: NoteId {
+    if succeeds and result is :undone(_, loosened) and loosened.has(note) {
+      pins(@crossings, note) == pins(old @crossings, note) - 1
+    } else {
+      pins(@crossings, note) >= pins(old @crossings, note)
+    }
+  }
+
+  claim every note: NoteId {
+    every at in 0..(old @crossings).size {
+      if undoes(old self, step, at) and is_pin(old @crossings, at, note) {
+        pins(@crossings, note) == pins(old @crossings, note) - 1
+      }
+    }
+  }
+
   // A note under either dancer's thumb is buried under that dancer's own ribbon.
   claim if succeeds and buries(old self, step) {
     @crossings.last() is some(added)
@@ -172,6 +189,13 @@ pub fn Braid.dance(edit self, step: Step) -> Outcome fails PoleIsFull {
           == origin(@crossings, swapped(place, step.from, neighbor(step)))
       } by {
         removal_swaps(@crossings, index, place)
+      }
+
+      prove every note: NoteId {
+        pins(@crossings[..index] + @crossings[index + 1..], note)
+          == pins(@crossings, note) - if is_pin(@crossings, index, note) { 1 } else { 0 }
+      } by {
+        removal_unpins(@crossings, index, note)
       }
 
       loosened = @notes_pinned_by(index)
@@ -232,9 +256,19 @@ pub fn Braid.notes(self) -> List<NoteId> {
 
 // Returns how many crossings have to be undone before a note falls, or 0 if none lies on it.
 pub fn Braid.pin_count(self, note: NoteId) -> Int {
+  claim if copies(self, note) <= 1 { result == pins(@crossings, note) }
+
+  proof unpinned(@crossings, note)
   first = @crossings.find_where(it => it.left_note == note or it.right_note == note) else return 0
+  proof unpinned(@crossings[..first], note)
   var pile = Pile(@crossings[first]), count = 1
-  for crossing in @crossings[first + 1..] {
+  for done, crossing in @crossings[first + 1..] {
+    invariant if copies(self, note) <= 1 {
+      count == pins(@crossings[..first + 1 + done], note) and every place in 0..8 {
+        pile.places[place] == leads_to_pin(@crossings[..first + 1 + done], place, note)
+      }
+    }
+
     if pile.add_if_touching(crossing) { count += 1 }
   }
 
@@ -243,8 +277,17 @@ pub fn Braid.pin_count(self, note: NoteId) -> Int {
 
 // Returns the notes that a crossing pins, directly or by lying on other crossings.
 fn Braid.notes_pinned_by(self, index: Size) -> List<NoteId> {
+  claim every note: NoteId { result.has(note) == is_pin(@crossings, index, note) }
+
   var pile = Pile(@crossings[index]), notes = @crossings[index].notes()
-  for crossing in reverse @crossings[..index] {
+  for at, crossing in reverse @crossings[..index] {
+    invariant every note: NoteId {
+      is_pin(@crossings, index, note)
+        == (notes.has(note) or any place in 0..8 {
+          pile.places[place] and leads_to_pin(@crossings[..at], place, note)
+        })
+    }
+
     if pile.add_if_touching(crossing) { notes.append(crossing.notes()) }
   }
 

@@ -97,3 +97,17 @@ test "on a full pole, a step buries a neighbor's note, under the neighbor's ribb
   expect braid.crossings.last() == Crossing { left: 7, top_heads: :right, right_note: NoteId(1) }
   expect braid.dance(step(7, :over, :right)) fails PoleIsFull {}
 }
+
+test "a thumb below a pin isn't counted, and its note has to be buried and freed on the way" {
+  var braid = Braid.new()
+  (deep, fresh) = (NoteId(1), NoteId(2))
+  braid.tuck(0, deep)
+  _ = braid.dance(step(0, :over, :right))
+  braid.tuck(0, fresh)
+  expect braid.pin_count(deep) == 1
+
+  expect braid.dance(step(1, :over, :left)) == :buried([fresh])
+  expect braid.pin_count(deep) == 2
+  expect braid.dance(step(0, :over, :right)) == :undone([fresh], [fresh, deep])
+  expect braid.dance(step(1, :over, :left)) == :undone([deep], [deep])
+}

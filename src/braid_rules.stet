@@ -49,10 +49,13 @@ spec fn copies_under(crossing: Crossing, note: NoteId) -> Int {
     + (if crossing.right_note == note { 1 } else { 0 })
 }
 
+spec fn buried_copies(crossings: [Crossing], note: NoteId) -> Int {
+  crossings.sum(crossing => copies_under(crossing, note))
+}
+
 // How many times a note is on the pole, under a crossing or a thumb.
 spec fn copies(braid: Braid, note: NoteId) -> Int {
-  braid.crossings.sum(crossing => copies_under(crossing, note))
-    + braid.held.count(held => held == note)
+  buried_copies(braid.crossings, note) + braid.held.count(held => held == note)
 }
 
 spec fn fallen_by(outcome: Outcome) -> [NoteId] {
