@@ -1,17 +1,24 @@
 // What players do. Each action edits a draft of the Green, which is discarded if it's refused.
-import ./braid { NoteId }
+import ./braid { copies, NoteId }
 import ./commands { Action, Move }
 import ./green { Green, VisitId }
 import ./names
 import ./refusal { Refusal }
 import ./ring { Place, Ribbon, Side, Step }
+import ./secrets { Secrets }
 import ./villagers
 
 const time_to_doze_off = 10m
 
 // After a crash the players are gone, so nothing pins the notes that were under their thumbs.
 pub fn open_green(edit green: Green) {
-  for place in 0..ring.ribbon_count { lift_thumb(edit green, place) }
+  claim if (old green).notes_match() { green.notes_match() }
+
+  for place in 0..ring.ribbon_count {
+    invariant if (old green).notes_match() { green.notes_match() }
+
+    lift_thumb(edit green, place)
+  }
 }
 
 pub fn arrive(edit green: Green, visit: VisitId, name: Str, now: Moment) fails Refusal {
@@ -30,7 +37,11 @@ pub fn leave(edit green: Green, visit: VisitId) {
 
 // Otherwise two neighbors who had walked away from their screens could pin a note for good.
 pub fn relieve_dozers(edit green: Green, now: Moment) {
+  claim if (old green).notes_match() { green.notes_match() }
+
   for (visit, visitor) in green.visitors.all().to_list() {
+    invariant if (old green).notes_match() { green.notes_match() }
+
     if visitor.ribbon is some(ribbon) and now - visitor.last_action >= time_to_doze_off {
       green.announce("{visitor.name} has dozed off.")
       let_go(edit green, visit, ribbon)
@@ -39,6 +50,8 @@ pub fn relieve_dozers(edit green: Green, now: Moment) {
 }
 
 pub fn perform(edit green: Green, visit: VisitId, action: Action, now: Moment) fails Refusal {
+  claim if succeeds and (old green).notes_match() { green.notes_match() }
+
   green.mark_active(visit, now)
   name = green.visitor(visit).name
   match action {
@@ -62,6 +75,8 @@ fn take_ribbon(edit green: Green, visit: VisitId, wanted: Ribbon?) fails Refusal
 }
 
 fn let_go(edit green: Green, visit: VisitId, ribbon: Ribbon) {
+  claim if (old green).notes_match() { green.notes_match() }
+
   green.announce(
     "{villagers.minder(ribbon)} takes the {ribbon.name} ribbon back from {green.holder(ribbon)}."
   )
@@ -70,10 +85,23 @@ fn let_go(edit green: Green, visit: VisitId, ribbon: Ribbon) {
 }
 
 fn lift_thumb(edit green: Green, place: Place) {
+  claim if (old green).notes_match() { green.notes_match() }
+
   if green.braid.lift_thumb(place) is some(note) { flutter_down(edit green, note) }
 }
 
 fn flutter_down(edit green: Green, note: NoteId) {
+  // The green is told just what the note says.
+  claim after Secrets.read_aloud(_, _) returned reading {
+    any Green.announce(_, line) returned _ { line.ends_with(reading) }
+  }
+
+  claim identical(green.braid, old green.braid)
+  claim (old green).secrets.is_hidden(note)
+  claim every other: NoteId {
+    green.secrets.is_hidden(other) == (other != note and (old green).secrets.is_hidden(other))
+  }
+
   reading = green.secrets.read_aloud(note)
   green.announce(
     "*** A note flutters down! The fiddler stops, and reads it to the green.\n{reading}"
@@ -81,6 +109,8 @@ fn flutter_down(edit green: Green, note: NoteId) {
 }
 
 fn tuck(edit green: Green, ribbon: Ribbon, words: Str) fails Refusal {
+  claim if succeeds and (old green).notes_match() { green.notes_match() }
+
   place = green.braid.place_of(ribbon)
   if green.braid.held[place] is not none { fail Refusal.holding_note }
   note = green.secrets.hide(green.holder(ribbon), words)
@@ -92,6 +122,8 @@ fn tuck(edit green: Green, ribbon: Ribbon, words: Str) fails Refusal {
 
 // A villager always obliges. A player only hears the request, and makes up their own mind.
 fn ask(edit green: Green, asker: Text, ribbon: Ribbon, move: Move) fails Refusal {
+  claim if succeeds and (old green).notes_match() { green.notes_match() }
+
   step = step_for(green, ribbon, move)
   passed = green.label(green.braid.ribbon_at(step.to()))
   request = "{asker} asks {green.label(ribbon)} to go {step.pass.name} {passed}."
@@ -107,6 +139,8 @@ fn ask(edit green: Green, asker: Text, ribbon: Ribbon, move: Move) fails Refusal
 
 // The helpers are credited with each note that the step loosens.
 fn dance(edit green: Green, ribbon: Ribbon, move: Move, helpers: [Text]) fails Refusal {
+  claim if succeeds and (old green).notes_match() { green.notes_match() }
+
   step = step_for(green, ribbon, move)
   passed = green.braid.ribbon_at(step.to())
   outcome = green.braid.dance(step) catch _ { fail Refusal.pole_is_full }
@@ -127,11 +161,17 @@ fn dance(edit green: Green, ribbon: Ribbon, move: Move, helpers: [Text]) fails R
     "{green.label(ribbon)} goes {step.toward.name}, {step.pass.name} {green.label(passed)}. {remark}"
   )
   if outcome is :undone(fallen, loosened) {
-    for note in loosened {
-      for helper in helpers { green.secrets.credit(note, helper) }
-    }
+    green.secrets.credit_all(loosened, helpers)
+    for done, note in fallen {
+      invariant if (old green).notes_match() {
+        every each: NoteId {
+          copies(green.braid, each) + fallen[done..].count(falling => falling == each)
+            == if green.secrets.is_hidden(each) { 1 } else { 0 }
+        }
+      }
 
-    for note in fallen { flutter_down(edit green, note) }
+      flutter_down(edit green, note)
+    }
   }
 }
 

@@ -72,6 +72,9 @@ pub fn Braid.ribbon_at(self, place: Place) -> Ribbon {
 
 pub fn Braid.place_of(self, ribbon: Ribbon) -> Place {
   claim origin(@crossings, result) == Int(ribbon)
+  claim every other in 0..8 { other == result or origin(@crossings, other) != Int(ribbon) } by {
+    if other != result { origins_differ(@crossings, other, result) }
+  }
 
   var place: Place = Int(ribbon)
   for crossing in @crossings { place = crossing.across(place) }

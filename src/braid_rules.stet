@@ -18,12 +18,16 @@ spec fn neighbor(step: Step) -> Int {
   (step.from + if step.toward is :right { 1 } else { 7 }) % 8
 }
 
+// Where the ribbon that's on top comes out, below a crossing.
+spec fn top_place(crossing: Crossing) -> Int {
+  if crossing.top_heads is :right { (crossing.left + 1) % 8 } else { crossing.left }
+}
+
 // Whether a step swaps a crossing's two ribbons back, and keeps the top one on top.
 spec fn reverses(step: Step, crossing: Crossing) -> Bool {
-  top_is_at = if crossing.top_heads is :right { (crossing.left + 1) % 8 } else { crossing.left }
   involves(crossing, step.from)
     and involves(crossing, neighbor(step))
-    and (step.pass is :over) == (step.from == top_is_at)
+    and (step.pass is :over) == (step.from == top_place(crossing))
 }
 
 // Whether either dancer has a thumb on a note.
@@ -37,6 +41,13 @@ spec fn undoes(braid: Braid, step: Step, at: Int) -> Bool {
     and reverses(step, braid.crossings[at])
     and braid.held[step.from] is none
     and braid.held[neighbor(step)] is none
+}
+
+// Whether the dancer at a place made the newest crossing, and went over or under as given.
+pub spec fn has_just_gone(braid: Braid, place: Int, pass: ring.Pass) -> Bool {
+  braid.crossings.last() is some(last)
+    and involves(last, place)
+    and (pass is :over) == (place == top_place(last))
 }
 
 // The note under the ribbon that comes down into a crossing from one of its two places.
@@ -54,7 +65,7 @@ spec fn buried_copies(crossings: [Crossing], note: NoteId) -> Int {
 }
 
 // How many times a note is on the pole, under a crossing or a thumb.
-spec fn copies(braid: Braid, note: NoteId) -> Int {
+pub spec fn copies(braid: Braid, note: NoteId) -> Int {
   buried_copies(braid.crossings, note) + braid.held.count(held => held == note)
 }
 
@@ -63,13 +74,30 @@ spec fn fallen_by(outcome: Outcome) -> [NoteId] {
 }
 
 // The place at the top of the pole from which a place's ribbon comes down.
-spec fn origin(crossings: [Crossing], place: Int) -> Int {
+pub spec fn origin(crossings: [Crossing], place: Int) -> Int {
+  claim if 0 <= place < 8 { 0 <= result < 8 }
+
   last = crossings.last() else return place
   origin(crossings[..crossings.size - 1], swapped(place, last.left, (last.left + 1) % 8))
 }
 
 spec fn swapped(place: Int, a: Int, b: Int) -> Int {
   if place == a { b } else if place == b { a } else { place }
+}
+
+// No two places have the same ribbon.
+pub proof fn origins_differ(crossings: [Crossing], a: Int, b: Int) {
+  require a != b
+  claim origin(crossings, a) != origin(crossings, b)
+
+  if crossings.last() is some(last) {
+    right = (last.left + 1) % 8
+    origins_differ(
+      crossings[..crossings.size - 1],
+      swapped(a, last.left, right),
+      swapped(b, last.left, right),
+    )
+  }
 }
 
 // Taking a loose crossing out of the middle swaps the same two dancers as if it had been the last.

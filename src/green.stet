@@ -1,7 +1,7 @@
 // The village green: all the state that the players share. Nothing here waits.
 import server/saved_state
 import server/store
-import ./braid { Braid }
+import ./braid { Braid, copies, NoteId }
 import ./names
 import ./refusal { Refusal }
 import ./ring { Ribbon }
@@ -29,13 +29,26 @@ pub Green is store.Tables
 
 pub Green is saved_state.Stored {
   // This runs after every change, and nothing is saved or announced if the rule is broken.
-  fn rules(_before: Green, after: Green, edit tx: saved_state.Tx) {
+  fn rules(before: Green, after: Green, edit tx: saved_state.Tx) {
     tx.guard_rule(
       "a secret stays unread exactly as long as its one note is on the pole",
       after.braid.notes().sorted() == after.secrets.notes(),
     )
+
+    if not tx.skips_proof {
+      proved require if before.notes_match() { after.notes_match() }
+    }
   }
 }
+
+// Each unread secret has one note on the pole, and there are no other notes.
+pub spec fn Green.notes_match(self) -> Bool {
+  every note: NoteId {
+    copies(@braid, note) == if @secrets.is_hidden(note) { 1 } else { 0 }
+  }
+}
+
+pub proof fn a_new_green_matches() { claim Green.new().notes_match() }
 
 pub const database = saved_state.Database<Green>.new()
 

@@ -8,9 +8,14 @@ import system
 import tasks
 import server/listener
 import server/saved_state
+import ./actions
 import ./green { database }
+import ./secrets
 import ./talk
 import ./village
+
+// A secret is only taken off the pole by the function that reads it to the green.
+claim never uses secrets.Secrets.read_aloud except [actions.flutter_down]
 
 data Options is cli.Cli {
   listen: net.Address,      // where players connect

@@ -30,13 +30,19 @@ fn is_due(green: Green) -> Bool {
 }
 
 pub fn make_if_due(edit green: Green) {
+  claim if (old green).notes_match() { green.notes_match() }
+
   if not is_due(green) { return }
   for length in dance_lengths {
+    invariant if (old green).notes_match() { green.notes_match() }
+
     hide_rumor(edit green, length) catch _ { panic("`is_due` found room for the whole batch") }
   }
 }
 
 fn hide_rumor(edit green: Green, length: Int) {
+  claim if succeeds and (old green).notes_match() { green.notes_match() }
+
   (ribbon, words) = rumors[green.rumors_told % rumors.size]
   var rng = random.new(green.rumors_told)
   green.rumors_told += 1
@@ -46,6 +52,14 @@ fn hide_rumor(edit green: Green, length: Int) {
 
   var pass = Pass.all[rng.below(2)], toward = Side.all[rng.below(2)]
   for _ in 0..length {
+    invariant if (old green).notes_match() { green.notes_match() }
+    invariant every place in 0..8 {
+      if braid.origin(green.braid.crossings, place) == Int(ribbon) {
+        green.braid.held[place] is not none
+          or braid.has_just_gone(green.braid, place, if pass is :over { :under } else { :over })
+      }
+    }
+
     _ = green.braid.dance(Step { from: green.braid.place_of(ribbon), pass, toward })
 
     // Weaving over and under in turn, they can turn back without undoing their last step.

@@ -25,6 +25,8 @@ pub fn Secrets.new() -> Secrets { Secrets {} }
 // Returns the notes that haven't fallen, oldest first.
 pub fn Secrets.notes(self) -> List<NoteId> { @hidden.all().keys() }
 
+pub spec fn Secrets.is_hidden(self, note: NoteId) -> Bool { @hidden.row(note) is not none }
+
 fn Secrets.secret(self, note: NoteId) -> Secret {
   @hidden.get(note) else panic("every note in the braid has a secret")
 }
@@ -33,6 +35,9 @@ fn Secrets.secret(self, note: NoteId) -> Secret {
 pub fn Secrets.title(self, note: NoteId) -> Text { "{@secret(note).author}'s note #{Int(note)}" }
 
 pub fn Secrets.hide(edit self, author: Str, words: Str) -> NoteId fails Refusal {
+  claim if succeeds { not (old self).is_hidden(result) and @is_hidden(result) }
+  claim if succeeds { @hidden.differs_only_at(old @hidden, result) }
+
   if @hidden.size() >= max_hidden { fail Refusal.too_many_notes }
   @tucked_count += 1
   note = NoteId(@tucked_count)
@@ -42,6 +47,8 @@ pub fn Secrets.hide(edit self, author: Str, words: Str) -> NoteId fails Refusal 
 
 // Records that someone undid a crossing that pinned this note.
 pub fn Secrets.credit(edit self, note: NoteId, helper: Str) {
+  claim every other: NoteId { @is_hidden(other) == (old self).is_hidden(other) }
+
   var secret = @secret(note)
   if secret.helpers.any(name => names.same(name, helper)) { return }
   secret.helpers.push(helper)
@@ -53,8 +60,25 @@ pub fn Secrets.credit(edit self, note: NoteId, helper: Str) {
   @hidden.put(note, secret)
 }
 
+pub fn Secrets.credit_all(edit self, notes: [NoteId], helpers: [Text]) {
+  claim every note: NoteId { @is_hidden(note) == (old self).is_hidden(note) }
+
+  for note in notes {
+    invariant every other: NoteId { @is_hidden(other) == (old self).is_hidden(other) }
+
+    for helper in helpers {
+      invariant every other: NoteId { @is_hidden(other) == (old self).is_hidden(other) }
+
+      @credit(note, helper)
+    }
+  }
+}
+
 // Returns the reading, which is gossip from then on.
 pub fn Secrets.read_aloud(edit self, note: NoteId) -> Text {
+  claim (old self).is_hidden(note) and not @is_hidden(note)
+  claim @hidden.differs_only_at(old @hidden, note)
+
   secret = @secret(note)
   var helpers = copy secret.helpers
   if secret.has_more_helpers { helpers.push("many others") }
