@@ -1,7 +1,7 @@
 // What players do. Each action edits a draft of the Green, which is discarded if it's refused.
 import ./braid { copies, NoteId }
 import ./commands { Action, Move }
-import ./green { Green, VisitId }
+import ./green { Green, thumbs_stay_put, VisitId, Visitor }
 import ./names
 import ./refusal { Refusal }
 import ./ring { Place, Ribbon, Side, Step }
@@ -12,9 +12,11 @@ const time_to_doze_off = 10m
 
 // After a crash the players are gone, so nothing pins the notes that were under their thumbs.
 pub fn open_green(edit green: Green) {
+  claim every held in green.braid.held { held is none }
   claim if (old green).notes_match() { green.notes_match() }
 
   for place in 0..ring.ribbon_count {
+    invariant every earlier in 0..place { green.braid.held[earlier] is none }
     invariant if (old green).notes_match() { green.notes_match() }
 
     lift_thumb(edit green, place)
@@ -22,6 +24,8 @@ pub fn open_green(edit green: Green) {
 }
 
 pub fn arrive(edit green: Green, visit: VisitId, name: Str, now: Moment) fails Refusal {
+  claim if succeeds { green.is_as_sound_as(old green) }
+
   names.check(name)
   green.add_visitor(visit, name, now)
   green.announce("{name} strolls onto the green.")
@@ -29,18 +33,40 @@ pub fn arrive(edit green: Green, visit: VisitId, name: Str, now: Moment) fails R
 
 // Does nothing if the visit never began, or has ended already.
 pub fn leave(edit green: Green, visit: VisitId) {
+  claim green.is_as_sound_as(old green)
+  claim green.visitors.row(visit) is none and green.only_lost_abandoned_notes(old green)
+
   visitor = green.visitors.get(visit) else return
   green.announce("{visitor.name} wanders off.")
   if visitor.ribbon is some(ribbon) { let_go(edit green, visit, ribbon) }
   green.remove_visitor(visit)
 }
 
+spec fn after_dozing(visitor: Visitor, now: Moment) -> Visitor {
+  if now - visitor.last_action >= 10m { Visitor { ..visitor, ribbon: none } } else { visitor }
+}
+
 // Otherwise two neighbors who had walked away from their screens could pin a note for good.
 pub fn relieve_dozers(edit green: Green, now: Moment) {
-  claim if (old green).notes_match() { green.notes_match() }
+  claim green.is_as_sound_as(old green)
 
-  for (visit, visitor) in green.visitors.all().to_list() {
-    invariant if (old green).notes_match() { green.notes_match() }
+  // Those who have been idle for ten minutes lose their ribbons, and nobody else does.
+  claim green.only_lost_abandoned_notes(old green)
+  claim every visit: VisitId {
+    green.visitors.row(visit) == (old green).visitors.row(visit).map(was => after_dozing(was, now))
+  }
+
+  visitors = green.visitors.all().to_list()
+  for done, (visit, visitor) in visitors {
+    invariant green.is_as_sound_as(old green) and green.only_lost_abandoned_notes(old green)
+    invariant every i in 0..visitors.size {
+      green.visitors.row(visitors[i].0)
+        == if i < done { after_dozing(visitors[i].1, now) } else { visitors[i].1 }
+    }
+
+    invariant every other: VisitId {
+      if (old green).visitors.row(other) is none { green.visitors.row(other) is none }
+    }
 
     if visitor.ribbon is some(ribbon) and now - visitor.last_action >= time_to_doze_off {
       green.announce("{visitor.name} has dozed off.")
@@ -50,7 +76,10 @@ pub fn relieve_dozers(edit green: Green, now: Moment) {
 }
 
 pub fn perform(edit green: Green, visit: VisitId, action: Action, now: Moment) fails Refusal {
-  claim if succeeds and (old green).notes_match() { green.notes_match() }
+  claim if succeeds { green.is_as_sound_as(old green) }
+  claim if succeeds and action is :drop_ribbon {
+    green.visitors.row(visit)?.ribbon is none and green.only_lost_abandoned_notes(old green)
+  }
 
   green.mark_active(visit, now)
   name = green.visitor(visit).name
@@ -65,6 +94,8 @@ pub fn perform(edit green: Green, visit: VisitId, action: Action, now: Moment) f
 }
 
 fn take_ribbon(edit green: Green, visit: VisitId, wanted: Ribbon?) fails Refusal {
+  claim if succeeds { green.is_as_sound_as(old green) }
+
   ribbon = wanted
     else Ribbon.all.first_where(spare => green.player_holding(spare) is none)
     else fail Refusal.no_spare_ribbon
@@ -75,16 +106,33 @@ fn take_ribbon(edit green: Green, visit: VisitId, wanted: Ribbon?) fails Refusal
 }
 
 fn let_go(edit green: Green, visit: VisitId, ribbon: Ribbon) {
-  claim if (old green).notes_match() { green.notes_match() }
+  proved require green.visitors.row(visit)?.ribbon == ribbon
+  claim green.is_as_sound_as(old green)
+  claim green.only_lost_abandoned_notes(old green)
+  claim green.visitors.differs_only_at(old green.visitors, visit)
+  claim (old green).visitors.row(visit) is some(was)
+    and green.visitors.row(visit) == Visitor { ..was, ribbon: none }
 
   green.announce(
     "{villagers.minder(ribbon)} takes the {ribbon.name} ribbon back from {green.holder(ribbon)}."
   )
   green.hand_back(visit)
   lift_thumb(edit green, green.braid.place_of(ribbon))
+  proof if (old green).notes_match() { thumbs_stay_put(old green, green) }
 }
 
 fn lift_thumb(edit green: Green, place: Place) {
+  claim identical(green.visitors, old green.visitors)
+  claim green.braid.crossings == old green.braid.crossings
+  claim every other in 0..8 {
+    green.braid.held[other] == if other == place { none } else { (old green).braid.held[other] }
+  }
+
+  claim every note: NoteId {
+    green.secrets.author(note)
+      == if (old green).braid.held[place] == note { none } else { (old green).secrets.author(note) }
+  }
+
   claim if (old green).notes_match() { green.notes_match() }
 
   if green.braid.lift_thumb(place) is some(note) { flutter_down(edit green, note) }
@@ -96,10 +144,11 @@ fn flutter_down(edit green: Green, note: NoteId) {
     any Green.announce(_, line) returned _ { line.ends_with(reading) }
   }
 
-  claim identical(green.braid, old green.braid)
+  claim identical(green.braid, old green.braid) and identical(green.visitors, old green.visitors)
   claim (old green).secrets.is_hidden(note)
   claim every other: NoteId {
-    green.secrets.is_hidden(other) == (other != note and (old green).secrets.is_hidden(other))
+    green.secrets.author(other)
+      == if other == note { none } else { (old green).secrets.author(other) }
   }
 
   reading = green.secrets.read_aloud(note)
@@ -109,7 +158,8 @@ fn flutter_down(edit green: Green, note: NoteId) {
 }
 
 fn tuck(edit green: Green, ribbon: Ribbon, words: Str) fails Refusal {
-  claim if succeeds and (old green).notes_match() { green.notes_match() }
+  proved require any visit: VisitId { green.visitors.row(visit)?.ribbon == ribbon }
+  claim if succeeds { green.is_as_sound_as(old green) }
 
   place = green.braid.place_of(ribbon)
   if green.braid.held[place] is not none { fail Refusal.holding_note }
@@ -122,7 +172,7 @@ fn tuck(edit green: Green, ribbon: Ribbon, words: Str) fails Refusal {
 
 // A villager always obliges. A player only hears the request, and makes up their own mind.
 fn ask(edit green: Green, asker: Text, ribbon: Ribbon, move: Move) fails Refusal {
-  claim if succeeds and (old green).notes_match() { green.notes_match() }
+  claim if succeeds { green.is_as_sound_as(old green) }
 
   step = step_for(green, ribbon, move)
   passed = green.label(green.braid.ribbon_at(step.to()))
@@ -139,7 +189,7 @@ fn ask(edit green: Green, asker: Text, ribbon: Ribbon, move: Move) fails Refusal
 
 // The helpers are credited with each note that the step loosens.
 fn dance(edit green: Green, ribbon: Ribbon, move: Move, helpers: [Text]) fails Refusal {
-  claim if succeeds and (old green).notes_match() { green.notes_match() }
+  claim if succeeds { green.is_as_sound_as(old green) }
 
   step = step_for(green, ribbon, move)
   passed = green.braid.ribbon_at(step.to())
@@ -163,6 +213,10 @@ fn dance(edit green: Green, ribbon: Ribbon, move: Move, helpers: [Text]) fails R
   if outcome is :undone(fallen, loosened) {
     green.secrets.credit_all(loosened, helpers)
     for done, note in fallen {
+      invariant every other: NoteId {
+        fallen.has(other) or green.secrets.author(other) == (old green).secrets.author(other)
+      }
+
       invariant if (old green).notes_match() {
         every each: NoteId {
           copies(green.braid, each) + fallen[done..].count(falling => falling == each)
@@ -173,6 +227,8 @@ fn dance(edit green: Green, ribbon: Ribbon, move: Move, helpers: [Text]) fails R
       flutter_down(edit green, note)
     }
   }
+
+  proof if (old green).notes_match() { thumbs_stay_put(old green, green) }
 }
 
 fn step_for(green: Green, ribbon: Ribbon, move: Move) -> Step fails Refusal {

@@ -1,7 +1,9 @@
 // The village green: all the state that the players share. Nothing here waits.
+part green_rules
+
 import server/saved_state
 import server/store
-import ./braid { Braid, copies, NoteId }
+import ./braid { Braid, copies, NoteId, origin }
 import ./names
 import ./refusal { Refusal }
 import ./ring { Ribbon }
@@ -36,19 +38,10 @@ pub Green is saved_state.Stored {
     )
 
     if not tx.skips_proof {
-      proved require if before.notes_match() { after.notes_match() }
+      proved require after.is_as_sound_as(before)
     }
   }
 }
-
-// Each unread secret has one note on the pole, and there are no other notes.
-pub spec fn Green.notes_match(self) -> Bool {
-  every note: NoteId {
-    copies(@braid, note) == if @secrets.is_hidden(note) { 1 } else { 0 }
-  }
-}
-
-pub proof fn a_new_green_matches() { claim Green.new().notes_match() }
 
 pub const database = saved_state.Database<Green>.new()
 
@@ -79,6 +72,14 @@ pub fn Green.remove_visitor(edit self, visit: VisitId) { @visitors.remove(visit)
 
 // Returns none if a villager holds it.
 pub fn Green.player_holding(self, ribbon: Ribbon) -> Visitor? {
+  claim if result is some(holder) {
+    holder.ribbon == ribbon and any visit: VisitId { identical(@visitors.row(visit), result) }
+  }
+
+  claim if result is none {
+    every visit: VisitId { @visitors.row(visit)?.ribbon != ribbon }
+  }
+
   @visitors.all().values().first_where(visitor => visitor.ribbon == ribbon)
 }
 
@@ -101,6 +102,13 @@ pub fn Green.ribbon_of(self, visit: VisitId) -> Ribbon fails Refusal {
 }
 
 pub fn Green.hand_over(edit self, visit: VisitId, ribbon: Ribbon) fails Refusal {
+  // Nobody's ribbon is taken from them.
+  claim every other: VisitId {
+    if (old @visitors).row(other)?.ribbon is not none {
+      @visitors.row(other) == (old @visitors).row(other)
+    }
+  }
+
   visitor = @visitor(visit)
   if visitor.ribbon is not none { fail Refusal.has_ribbon }
   if @player_holding(ribbon) is some(holder) { fail Refusal.ribbon_taken(holder.name) }

@@ -314,6 +314,23 @@ test "nothing is announced while the disk is full, and a departure is completed 
   })
 }
 
+test "a note falls after its author hangs up, however long the disk has been failing" {
+  with_server(() => {
+    join(["Ann", "Bob"])
+    _ = play("Ann", ["take A", "tuck I like turnips"]) + hear("Bob")
+    set_disk_fault(:full)
+    close("Ann")
+    wait(each(1m, 20m))
+    expect not hear("Bob").contains("turnips")
+
+    set_disk_fault(:ok)
+    wait(10s)
+    heard = hear("Bob")
+    expect heard.count("Ann wanders off.") == 1 and heard.count("I like turnips") == 1
+    expect not send("Bob", "who").contains("Ann")
+  })
+}
+
 test "someone who gives no name is told why they're let go, and may quit" {
   with_server(() => {
     expect write_bytes("quitter", "quit\n", 1s).is_closed()

@@ -29,11 +29,16 @@ fn is_due(green: Green) -> Bool {
     and green.braid.crossings.size + dance_lengths.sum() <= max_crossings
 }
 
+spec fn has_no_thumbs(green: Green) -> Bool {
+  every held in green.braid.held { held is none }
+}
+
 pub fn make_if_due(edit green: Green) {
-  claim if (old green).notes_match() { green.notes_match() }
+  claim green.is_as_sound_as(old green)
 
   if not is_due(green) { return }
   for length in dance_lengths {
+    invariant if has_no_thumbs(old green) { has_no_thumbs(green) }
     invariant if (old green).notes_match() { green.notes_match() }
 
     hide_rumor(edit green, length) catch _ { panic("`is_due` found room for the whole batch") }
@@ -41,6 +46,8 @@ pub fn make_if_due(edit green: Green) {
 }
 
 fn hide_rumor(edit green: Green, length: Int) {
+  proved require length >= 1
+  claim if succeeds and has_no_thumbs(old green) { has_no_thumbs(green) }
   claim if succeeds and (old green).notes_match() { green.notes_match() }
 
   (ribbon, words) = rumors[green.rumors_told % rumors.size]
@@ -51,7 +58,14 @@ fn hide_rumor(edit green: Green, length: Int) {
   green.braid.tuck(green.braid.place_of(ribbon), note)
 
   var pass = Pass.all[rng.below(2)], toward = Side.all[rng.below(2)]
-  for _ in 0..length {
+  for done in 0..length {
+    invariant if has_no_thumbs(old green) {
+      every place in 0..8 {
+        green.braid.held[place] is none
+          or (done == 0 and braid.origin(green.braid.crossings, place) == Int(ribbon))
+      }
+    }
+
     invariant if (old green).notes_match() { green.notes_match() }
     invariant every place in 0..8 {
       if braid.origin(green.braid.crossings, place) == Int(ribbon) {

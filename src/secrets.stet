@@ -27,6 +27,8 @@ pub fn Secrets.notes(self) -> List<NoteId> { @hidden.all().keys() }
 
 pub spec fn Secrets.is_hidden(self, note: NoteId) -> Bool { @hidden.row(note) is not none }
 
+pub spec fn Secrets.author(self, note: NoteId) -> Text? { @hidden.row(note)?.author }
+
 fn Secrets.secret(self, note: NoteId) -> Secret {
   @hidden.get(note) else panic("every note in the braid has a secret")
 }
@@ -35,7 +37,10 @@ fn Secrets.secret(self, note: NoteId) -> Secret {
 pub fn Secrets.title(self, note: NoteId) -> Text { "{@secret(note).author}'s note #{Int(note)}" }
 
 pub fn Secrets.hide(edit self, author: Str, words: Str) -> NoteId fails Refusal {
-  claim if succeeds { not (old self).is_hidden(result) and @is_hidden(result) }
+  claim if succeeds {
+    not (old self).is_hidden(result) and @author(result) == author
+  }
+
   claim if succeeds { @hidden.differs_only_at(old @hidden, result) }
 
   if @hidden.size() >= max_hidden { fail Refusal.too_many_notes }
@@ -47,7 +52,7 @@ pub fn Secrets.hide(edit self, author: Str, words: Str) -> NoteId fails Refusal 
 
 // Records that someone undid a crossing that pinned this note.
 pub fn Secrets.credit(edit self, note: NoteId, helper: Str) {
-  claim every other: NoteId { @is_hidden(other) == (old self).is_hidden(other) }
+  claim every other: NoteId { @author(other) == (old self).author(other) }
 
   var secret = @secret(note)
   if secret.helpers.any(name => names.same(name, helper)) { return }
@@ -61,13 +66,13 @@ pub fn Secrets.credit(edit self, note: NoteId, helper: Str) {
 }
 
 pub fn Secrets.credit_all(edit self, notes: [NoteId], helpers: [Text]) {
-  claim every note: NoteId { @is_hidden(note) == (old self).is_hidden(note) }
+  claim every note: NoteId { @author(note) == (old self).author(note) }
 
   for note in notes {
-    invariant every other: NoteId { @is_hidden(other) == (old self).is_hidden(other) }
+    invariant every other: NoteId { @author(other) == (old self).author(other) }
 
     for helper in helpers {
-      invariant every other: NoteId { @is_hidden(other) == (old self).is_hidden(other) }
+      invariant every other: NoteId { @author(other) == (old self).author(other) }
 
       @credit(note, helper)
     }
