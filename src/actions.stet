@@ -1,5 +1,5 @@
 // What players do. Each action edits a draft of the Green, which is discarded if it's refused.
-import ./braid { copies, NoteId }
+import ./braid { Braid, copies, NoteId }
 import ./commands { Action, Move }
 import ./green { Green, thumbs_stay_put, VisitId, Visitor }
 import ./names
@@ -12,6 +12,7 @@ const time_to_doze_off = 10m
 
 // After a crash the players are gone, so nothing pins the notes that were under their thumbs.
 pub fn open_green(edit green: Green) {
+  claim identical(green.visitors, old green.visitors)
   claim every held in green.braid.held { held is none }
   claim if (old green).notes_match() { green.notes_match() }
 
@@ -76,6 +77,42 @@ pub fn relieve_dozers(edit green: Green, now: Moment) {
 }
 
 pub fn perform(edit green: Green, visit: VisitId, action: Action, now: Moment) fails Refusal {
+  // A player changes nobody else's name or ribbon, and keeps their own name.
+  claim if succeeds { green.visitors.differs_only_at(old green.visitors, visit) }
+  claim if succeeds {
+    green.visitors.row(visit)?.name == (old green).visitors.row(visit)?.name
+  }
+
+  // An action takes at most one step, and never with another player's ribbon.
+  claim Braid.dance.calls.size <= 1
+  claim if succeeds {
+    Braid.dance called or green.braid.crossings == old green.braid.crossings
+  }
+
+  claim before Braid.dance(braid, step) {
+    identical(braid, old green.braid)
+      and if (old green).nobody_shares() {
+        every other: VisitId {
+          other == visit or not (old green).stands_at(other, step.from)
+        }
+      }
+  }
+
+  // A player's own step is the one that they asked for, and only a full pole refuses it.
+  claim before Braid.dance(_, step) {
+    if action is :dance(move) {
+      (old green).stands_at(visit, step.from)
+        and step.pass == move.pass
+        and (if move.neighbor is :on(side) { step.toward == side })
+    }
+  }
+
+  claim if action is :dance(move)
+      and move.neighbor is :on(_)
+      and (old green).visitors.row(visit)?.ribbon is not none {
+    (succeeds and Braid.dance returned _) or Braid.dance failed _
+  }
+
   claim if succeeds { green.is_as_sound_as(old green) }
   claim if succeeds and action is :drop_ribbon {
     green.visitors.row(visit)?.ribbon is none and green.only_lost_abandoned_notes(old green)

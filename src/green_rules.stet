@@ -25,16 +25,30 @@ pub spec fn Green.has_no_stray_thumb(self) -> Bool {
   }
 }
 
-// Whether a change has kept each of those rules that held before it. Every change has to prove
-// this.
-pub spec fn Green.is_as_sound_as(self, before: Green) -> Bool {
-  if before.notes_match() {
-    @notes_match() and if before.has_no_stray_thumb() { @has_no_stray_thumb() }
+// No two visitors have the same ribbon, or the same name in any case.
+pub spec fn Green.nobody_shares(self) -> Bool {
+  every a: VisitId {
+    every b: VisitId {
+      if a != b and @visitors.row(a) is some(one) and @visitors.row(b) is some(other) {
+        not one.name.equals_no_case_ascii(other.name)
+          and (one.ribbon is none or one.ribbon != other.ribbon)
+      }
+    }
   }
 }
 
+// Whether a change has kept each of those rules that held before it. Every change has to prove
+// this.
+pub spec fn Green.is_as_sound_as(self, before: Green) -> Bool {
+  (if before.notes_match() { @notes_match() })
+    and (if before.notes_match() and before.has_no_stray_thumb() { @has_no_stray_thumb() })
+    and (if before.nobody_shares() { @nobody_shares() })
+}
+
 pub proof fn a_new_green_is_sound() {
-  claim Green.new().notes_match() and Green.new().has_no_stray_thumb()
+  claim Green.new().notes_match()
+    and Green.new().has_no_stray_thumb()
+    and Green.new().nobody_shares()
 }
 
 // Whether the only change to the braid is that those who let go of a ribbon lifted their thumbs.

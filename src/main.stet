@@ -9,13 +9,19 @@ import tasks
 import server/listener
 import server/saved_state
 import ./actions
+import ./braid
 import ./green { database }
+import ./mischief
 import ./secrets
 import ./talk
 import ./village
 
 // A secret is only taken off the pole by the function that reads it to the green.
 claim never uses secrets.Secrets.read_aloud except [actions.flutter_down]
+
+// Ribbons move only for a connection's own action, or for the villagers' mischief.
+claim never uses braid.Braid.dance except [actions.perform, mischief.make_if_due]
+claim never uses actions.perform except [talk.act]
 
 data Options is cli.Cli {
   listen: net.Address,      // where players connect

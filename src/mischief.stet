@@ -1,7 +1,7 @@
 // The secrets that the villagers hide when the pole has none and nobody is watching.
 import random
 import ./braid { max_crossings }
-import ./green { Green }
+import ./green { Green, VisitId }
 import ./ring { Pass, Ribbon, Side, Step }
 import ./villagers
 
@@ -34,6 +34,11 @@ spec fn has_no_thumbs(green: Green) -> Bool {
 }
 
 pub fn make_if_due(edit green: Green) {
+  // The villagers never dance unasked while anyone is here.
+  claim if any visit: VisitId { (old green).visitors.row(visit) is not none } {
+    identical(green, old green)
+  }
+
   claim green.is_as_sound_as(old green)
 
   if not is_due(green) { return }

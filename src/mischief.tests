@@ -1,5 +1,3 @@
-import ./green { VisitId }
-
 test "each batch is three notes, pinned by at least their own dances" {
   var green = Green.new()
   green.rumors_told = each(0..30)

@@ -40,6 +40,12 @@ fn leave(visit: VisitId) {
 }
 
 pub fn handle_connection(edit connection: Connection) {
+  // A connection acts only as the one visitor that it brought onto the green.
+  claim arrive.calls.size <= 1
+  claim before act(_, actor, _) {
+    any arrive(_, arrived) returned some(_) { arrived == actor }
+  }
+
   visit = Visit { id: VisitId(Random.bytes(8).le64(0) else panic("there are eight bytes")) }
   connection.send(views.greeting)
   var heard = arrive(edit connection, visit.id) else return
@@ -84,6 +90,8 @@ fn keep_pace(edit connection: Connection, edit breath: Bucket) {
 
 // An action that works needs no reply, since the player hears of it in the news.
 fn act(edit connection: Connection, visit: VisitId, action: Action) {
+  claim before actions.perform(_, actor, done, _) { actor == visit and done == action }
+
   database.change(
     rules.no_caller(),
     (green, tx) => actions.perform(edit green, visit, action, tx.now),
