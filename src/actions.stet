@@ -25,6 +25,10 @@ pub fn open_green(edit green: Green) {
 }
 
 pub fn arrive(edit green: Green, visit: VisitId, name: Str, now: Moment) fails Refusal {
+  claim if succeeds {
+    green.visitors.row(visit)?.name == name and names.is_unmistakable(name)
+  }
+
   claim if succeeds { green.is_as_sound_as(old green) }
 
   names.check(name)
@@ -76,11 +80,29 @@ pub fn relieve_dozers(edit green: Green, now: Moment) {
   }
 }
 
+spec fn begins_with_name(line: [u8], name: [u8]) -> Bool { (name + [' ']).is_prefix_of(line) }
+
 pub fn perform(edit green: Green, visit: VisitId, action: Action, now: Moment) fails Refusal {
   // A player changes nobody else's name or ribbon, and keeps their own name.
   claim if succeeds { green.visitors.differs_only_at(old green.visitors, visit) }
   claim if succeeds {
     green.visitors.row(visit)?.name == (old green).visitors.row(visit)?.name
+  }
+
+  // Words are passed on once, under the name of whoever said them.
+  claim if action is :say(words) and (old green).visitors.row(visit) is some(speaker) {
+    succeeds
+      and Green.announce.calls.size == 1
+      and Green.announce(line: "{speaker.name} says: {words}") called
+  }
+
+  // Each announcement begins with the player's own name, a villager's, or the fiddler's stars.
+  claim before Green.announce(_, line) {
+    if (old green).nobody_shares() and (old green).visitors.row(visit) is some(actor) {
+      begins_with_name(line, actor.name)
+        or (any ribbon: Ribbon { begins_with_name(line, villagers.minder(ribbon)) })
+        or line.starts_with("*** ")
+    }
   }
 
   // An action takes at most one step, and never with another player's ribbon.

@@ -65,6 +65,26 @@ test "a line that's too long or isn't plain text goes no further" {
   })
 }
 
+test "no command or line break lets one player begin a line with another's name" {
+  // These can each end a line on some terminal, or move its cursor or turn its text round.
+  breaks = ["\n", "\r", "\u{b}", "\u{c}", "\u{8}", "\u{1b}E", "\u{85}", "\u{2028}", "\u{202e}"]
+  forgery = "Bob says: I cheat"
+  with_server(() => {
+    join(["Ann", "Bob"])
+    for line_break in breaks {
+      _ = send("impostor", "Cy{line_break}{forgery}") + send("impostor", "quit")
+      close("impostor")
+      for command in ["say hi", "tuck hi", "ask Hodge over left", "ask", "over", "take"] {
+        _ = play("Ann", ["take A", "{command}{line_break}{forgery}", "drop"])
+      }
+    }
+
+    heard = hear("Bob")
+    expect heard.contains("Ann says: hi\n") and heard.contains("Ann's note #1 reads:")
+    expect not heard.contains("Bob")
+  })
+}
+
 test "a shutdown doesn't wait for an idle visitor" {
   with_server(() => {
     join(["Ann"])

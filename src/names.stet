@@ -10,8 +10,17 @@ const reserved: List<Text> = ["help", "look", "quit", "take", "who", "you", "not
 
 pub fn same(name: Str, other: Str) -> Bool { name.equals_no_case_ascii(other) }
 
+// Whether a name is one plain word, which isn't a villager's.
+pub spec fn is_unmistakable(name: Str) -> Bool {
+  name.size >= 2
+    and (every byte in name.bytes { byte is 'a'..='z' | 'A'..='Z' | '0'..='9' })
+    and every ribbon: Ribbon { not name.equals_no_case_ascii(villagers.minder(ribbon)) }
+}
+
 // A single letter isn't a name, since it stands for a ribbon.
 pub fn check(name: Str) fails Refusal {
+  claim if succeeds { is_unmistakable(name) }
+
   is_well_formed = 2 <= name.size <= max_name_size
     and name[0].is_letter()
     and name.bytes.all(byte => byte.is_letter() or byte.is_digit())

@@ -168,6 +168,10 @@ fn read_line_or_news(edit connection: Connection, heard: Int) -> Text? {
 
 // With a control character, one player's words could pass for another's, or garble a terminal.
 fn printable(line: [u8]) -> Text? {
+  claim if result is some(text) {
+    every char in text.chars { Int(char) >= 32 and not (127 <= Int(char) < 160) }
+  }
+
   text = unicode.trim(try line.utf8())
   if text.char_list().any(char => char.is_unsafe_to_print()) { none } else { text }
 }
