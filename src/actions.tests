@@ -67,3 +67,58 @@ test "whatever players do, each secret is either unseen on the pole or was read 
     }
   }
 }
+
+// All that anyone can see or has heard.
+fn all_seen(green: Green) -> Text {
+  var seen = green.news_from(0)
+  for player in Player.all {
+    seen.add(views.welcome(green, visit_of(player)))
+    for view in [View.help, :who, :look(1), :look(2), :notes, :gossip] {
+      seen.add(views.show(green, visit_of(player), view))
+    }
+  }
+
+  seen
+}
+
+// Returns what the player is told, if the deed is refused.
+fn reply_to(edit green: Green, player: Player, deed: Deed, secret: Str) -> Text {
+  var draft = copy green
+  attempt(edit draft, player, deed, secret) catch refusal { return refusal.message() }
+  green = draft
+  ""
+}
+
+// The two have no word, length or order in common. The second world's are all the same.
+fn first_wording(number: Int) -> Text { "<{number}>" }
+const second_wording: Text = "Zounds, {"turnips ".repeat(60)}!"
+
+// Shows the notes that have fallen as the second world would have them.
+fn reworded(seen: Text, green: Green, tucked: Int) -> Text {
+  var text = copy seen
+  for number in 1..=tucked {
+    if not green.braid.notes().has(NoteId(number)) {
+      text = text.replace(first_wording(number), second_wording)
+    }
+  }
+
+  text
+}
+
+test "two greens whose unread secrets differ can't be told apart, whatever players do" (
+  deeds: Deeds,
+) {
+  var first = Green.new(), second = Green.new(), tucked = 0
+  for player in Player.all {
+    arrive(edit first, visit_of(player), player.name, Moment.epoch())
+    arrive(edit second, visit_of(player), player.name, Moment.epoch())
+  }
+
+  opening: List<(Player, Deed)> = [(:ann, :take_ribbon(0)), (:ann, :tuck), (:bob, :take_ribbon(1))]
+  for (player, deed) in opening + deeds {
+    refusal = reply_to(edit first, player, deed, first_wording(tucked + 1))
+    expect reply_to(edit second, player, deed, second_wording) == refusal
+    if deed is :tuck and refusal.is_empty() { tucked += 1 }
+    expect reworded(all_seen(first), first, tucked) == all_seen(second)
+  }
+}

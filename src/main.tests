@@ -360,3 +360,32 @@ test "someone who gives no name is told why they're let go, and may quit" {
     expect hear("shy").starts_with("Too shy?")
   })
 }
+
+// Plays a day in which Ann's two secrets never fall, and returns all that was sent to anyone.
+fn day_with(secret: Str) -> Text {
+  var heard = ""
+  with_server(() => {
+    heard += play("Ann", ["Ann", "take A", "tuck {secret}", "over right", "tuck {secret}"])
+    heard += play("Bob", ["Ann", "Bob", "drop", "tuck mine", "take A", "take", "take"])
+    prying = ["help", "who", "look", "look 2", "notes", "gossip", "read 1", "over Edith", "ask"]
+    heard += play("Bob", prying + ["say turnips", "tuck turnips", "drop", "ask Ann over left"])
+    heard += play("Ann", prying + ["tuck {secret}", "over right", "over right", "over left"])
+
+    set_disk_fault(:full)
+    heard += play("Bob", ["ask Cicely under left"]) + play("Ann", ["tuck {secret}"])
+    set_disk_fault(:ok)
+    heard += hear("Bob")
+
+    power_loss()
+    start([])
+    heard += play("Cy", ["Cy"] + prying)
+  })
+
+  heard
+}
+
+test "nothing that the server sends depends on what an unread secret says" {
+  heard = day_with("turnips")
+  expect heard.contains("Ann's note #2 is pinned by 1 crossing.")
+  expect day_with(each("z", "Bob stole the \"prize\" marrow", "é".repeat(247))) == heard
+}
