@@ -23,7 +23,12 @@ pub Secrets is store.Tables
 pub fn Secrets.new() -> Secrets { Secrets {} }
 
 // Returns the notes that haven't fallen, oldest first.
-pub fn Secrets.notes(self) -> List<NoteId> { @hidden.all().keys() }
+pub fn Secrets.notes(self) -> List<NoteId> {
+  claim every note: NoteId { result.has(note) == @is_hidden(note) }
+  claim result.strictly_sorted((a, b) => a < b)
+
+  @hidden.all().keys()
+}
 
 pub spec fn Secrets.is_hidden(self, note: NoteId) -> Bool { @hidden.row(note) is not none }
 

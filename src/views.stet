@@ -1,4 +1,5 @@
 // What a player is shown when they ask.
+import ./braid { NoteId }
 import ./commands { View }
 import ./green { Green, VisitId }
 import ./names
@@ -57,19 +58,35 @@ pub fn show(green: Green, visit: VisitId, view: View) -> Text {
 }
 
 fn notes(green: Green) -> Text {
-  var text = ""
-  for note in green.secrets.notes() {
-    pins = green.braid.pin_count(note)
-    pinned_by: Text = if pins == 0 {
-      "only a thumb"
-    } else {
-      pins.with_noun("crossing", "crossings")
-    }
+  // There's one line for each unread note, and nothing else.
+  claim green.secrets.notes().is_empty()
+    or result == green.secrets.notes().map(note => note_line(green, note)).join("")
 
-    text.add("{green.secrets.title(note)} is pinned by {pinned_by}.\n")
+  lines = green.secrets.notes().map(note => note_line(green, note))
+  if lines.is_empty() { "The pole has no secrets. You could `tuck` one.\n" } else { lines.join("") }
+}
+
+fn note_line(green: Green, note: NoteId) -> Text {
+  // The number that's shown is the one that src/pin_rules.stet is about.
+  claim if green.notes_match() {
+    result.bytes
+      == green.secrets.title(note).bytes
+        + " is pinned by ".bytes
+        + pins_in_words(braid.pins(green.braid.crossings, note))
+        + ".\n".bytes
   }
 
-  if text.is_empty() { "The pole has no secrets. You could `tuck` one.\n" } else { text }
+  pins = green.braid.pin_count(note)
+  pinned_by: Text = if pins == 0 { "only a thumb" } else { pins.with_noun("crossing", "crossings") }
+  "{green.secrets.title(note)} is pinned by {pinned_by}.\n"
+}
+
+spec fn pins_in_words(pins: Int) -> [u8] {
+  match pins {
+    0 => "only a thumb".bytes
+    1 => "1 crossing".bytes
+    else => decimal_with_commas(pins) + " crossings".bytes
+  }
 }
 
 fn gossip(green: Green) -> Text {
