@@ -1,11 +1,14 @@
 // What players do. Each action edits a draft of the Green, which is discarded if it's refused.
-import ./braid { Braid, copies, NoteId }
-import ./commands { Action, Move }
+part secrecy
+
+import ./braid { Braid, NoteId }
+import ./commands { Action, Move, View }
 import ./green { Green, thumbs_stay_put, VisitId, Visitor }
 import ./names
 import ./refusal { Refusal }
 import ./ring { Place, Ribbon, Side, Step }
 import ./secrets { Secrets }
+import ./views
 import ./villagers
 
 const time_to_doze_off = 10m
@@ -140,16 +143,26 @@ pub fn perform(edit green: Green, visit: VisitId, action: Action, now: Moment) f
     green.visitors.row(visit)?.ribbon is none and green.only_lost_abandoned_notes(old green)
   }
 
+  if begin(edit green, visit, action, now) is some(turn) { dance(edit green, turn) }
+}
+
+// A step that's to be taken. The helpers are credited with each note that it loosens.
+type Turn { ribbon: Ribbon, move: Move, helpers: List<Text> }
+
+// Does all of an action but its step, and returns that if it has one.
+fn begin(edit green: Green, visit: VisitId, action: Action, now: Moment) -> Turn? fails Refusal {
   green.mark_active(visit, now)
   name = green.visitor(visit).name
   match action {
     :say(words) => green.announce("{name} says: {words}")
     :take_ribbon(wanted) => take_ribbon(edit green, visit, wanted)
     :drop_ribbon => let_go(edit green, visit, green.ribbon_of(visit))
-    :dance(move) => dance(edit green, green.ribbon_of(visit), move, [name])
-    :ask(dancer, move) => ask(edit green, name, green.find_ribbon(dancer), move)
+    :dance(move) => return Turn { ribbon: green.ribbon_of(visit), move, helpers: [name] }
+    :ask(dancer, move) => return ask(edit green, name, green.find_ribbon(dancer), move)
     :tuck(words) => tuck(edit green, green.ribbon_of(visit), words)
   }
+
+  none
 }
 
 fn take_ribbon(edit green: Green, visit: VisitId, wanted: Ribbon?) fails Refusal {
@@ -230,26 +243,51 @@ fn tuck(edit green: Green, ribbon: Ribbon, words: Str) fails Refusal {
 }
 
 // A villager always obliges. A player only hears the request, and makes up their own mind.
-fn ask(edit green: Green, asker: Text, ribbon: Ribbon, move: Move) fails Refusal {
-  claim if succeeds { green.is_as_sound_as(old green) }
-
+fn ask(edit green: Green, asker: Text, ribbon: Ribbon, move: Move) -> Turn? fails Refusal {
   step = step_for(green, ribbon, move)
   passed = green.label(green.braid.ribbon_at(step.to()))
   request = "{asker} asks {green.label(ribbon)} to go {step.pass.name} {passed}."
   match green.player_holding(ribbon) {
     none => {
       green.announce("{request} \"{villagers.assent(ribbon, green.news_end())}\"")
-      dance(edit green, ribbon, move, [asker, green.holder(ribbon)])
+      Turn { ribbon, move, helpers: [asker, green.holder(ribbon)] }
     }
-    some(player) if player.name == asker => dance(edit green, ribbon, move, [asker])
-    some(_) => green.announce(request)
+    some(player) if player.name == asker => Turn { ribbon, move, helpers: [asker] }
+    some(_) => {
+      green.announce(request)
+      none
+    }
   }
 }
 
-// The helpers are credited with each note that the step loosens.
-fn dance(edit green: Green, ribbon: Ribbon, move: Move, helpers: [Text]) fails Refusal {
+fn dance(edit green: Green, turn: Turn) fails Refusal {
   claim if succeeds { green.is_as_sound_as(old green) }
 
+  if take_step(edit green, turn.ribbon, turn.move) is :undone(fallen, loosened) {
+    green.secrets.credit_all(loosened, turn.helpers)
+
+    // A crossing lies on at most two notes. src/secrecy.stet couldn't compare two runs of a loop.
+    if fallen.get(0) is some(note) { flutter_down(edit green, note) }
+    if fallen.get(1) is some(note) { flutter_down(edit green, note) }
+  }
+
+  prove if (old green).notes_match() { green.notes_match() }
+  prove every note: NoteId {
+    if green.secrets.is_hidden(note) {
+      green.secrets.author(note) == (old green).secrets.author(note)
+    }
+  }
+
+  prove if (old green).notes_match() {
+    every place in 0..8 {
+      if green.braid.held[place] is some(note) { green.secrets.is_hidden(note) }
+    }
+  }
+
+  proof if (old green).notes_match() { thumbs_stay_put(old green, green) }
+}
+
+fn take_step(edit green: Green, ribbon: Ribbon, move: Move) -> braid.Outcome fails Refusal {
   step = step_for(green, ribbon, move)
   passed = green.braid.ribbon_at(step.to())
   outcome = green.braid.dance(step) catch _ { fail Refusal.pole_is_full }
@@ -269,25 +307,7 @@ fn dance(edit green: Green, ribbon: Ribbon, move: Move, helpers: [Text]) fails R
   green.announce(
     "{green.label(ribbon)} goes {step.toward.name}, {step.pass.name} {green.label(passed)}. {remark}"
   )
-  if outcome is :undone(fallen, loosened) {
-    green.secrets.credit_all(loosened, helpers)
-    for done, note in fallen {
-      invariant every other: NoteId {
-        fallen.has(other) or green.secrets.author(other) == (old green).secrets.author(other)
-      }
-
-      invariant if (old green).notes_match() {
-        every each: NoteId {
-          copies(green.braid, each) + fallen[done..].count(falling => falling == each)
-            == if green.secrets.is_hidden(each) { 1 } else { 0 }
-        }
-      }
-
-      flutter_down(edit green, note)
-    }
-  }
-
-  proof if (old green).notes_match() { thumbs_stay_put(old green, green) }
+  outcome
 }
 
 fn step_for(green: Green, ribbon: Ribbon, move: Move) -> Step fails Refusal {

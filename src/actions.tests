@@ -1,6 +1,4 @@
-import ./commands { View }
 import ./ring { Pass }
-import ./views
 
 type Player = ann | bob | cy
 
@@ -14,6 +12,7 @@ type Deed =
   | dance(Pass, Side)
   | ask(Near, Pass, Side)
   | rejoin
+  | doze_off
 
 type Deeds = List<(Player, Deed)> where it.size <= 40
 
@@ -26,6 +25,14 @@ fn attempt(edit green: Green, player: Player, deed: Deed, secret: Str) fails Ref
     :tuck => :tuck(secret)
     :dance(pass, side) => :dance(Move { pass, neighbor: :on(side) })
     :ask(near, pass, side) => :ask(Ribbon.all[near].name, Move { pass, neighbor: :on(side) })
+    :doze_off => {
+      for other in Player.all.filter(each => each != player) {
+        green.mark_active(visit_of(other), Moment.epoch() + 1m)
+      }
+
+      green.mark_active(visit_of(player), Moment.epoch())
+      return relieve_dozers(edit green, Moment.epoch() + 10m)
+    }
     :rejoin => {
       leave(edit green, visit_of(player))
       return arrive(edit green, visit_of(player), player.name, Moment.epoch())

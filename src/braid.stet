@@ -95,6 +95,8 @@ pub type Outcome =
   | undone(fallen: List<NoteId>, loosened: List<NoteId>)  // `loosened` includes the fallen.
 
 pub fn Braid.dance(edit self, step: Step) -> Outcome fails PoleIsFull {
+  claim if succeeds { fallen_by(result).size <= 2 }
+
   // A step that reverses a loose crossing removes just that one, and the notes under it fall.
   claim every at in 0..(old @crossings).size {
     if undoes(old self, step, at) {

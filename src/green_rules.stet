@@ -79,3 +79,9 @@ pub proof fn thumbs_stay_put(before: Green, after: Green) {
 
   claim if before.has_no_stray_thumb() { after.has_no_stray_thumb() }
 }
+
+// Whether two greens are the same in all but the words of one unread note.
+pub spec fn Green.differs_only_in_words(self, other: Green, note: NoteId) -> Bool {
+  identical(self, Green { ..other, secrets: @secrets })
+    and @secrets.differs_only_in_words(other.secrets, note)
+}

@@ -1,4 +1,6 @@
 // What the notes say. The words are private to this module, and leave it only by being read aloud.
+part secret_rules
+
 import server/store
 import ./braid { NoteId }
 import ./names
@@ -25,21 +27,19 @@ pub fn Secrets.new() -> Secrets { Secrets {} }
 // Returns the notes that haven't fallen, oldest first.
 pub fn Secrets.notes(self) -> List<NoteId> {
   claim every note: NoteId { result.has(note) == @is_hidden(note) }
-  claim result.strictly_sorted((a, b) => a < b)
+  claim result.strictly_sorted((a, b) => a < b) and result.size == @hidden.size()
 
   @hidden.all().keys()
 }
-
-pub spec fn Secrets.is_hidden(self, note: NoteId) -> Bool { @hidden.row(note) is not none }
-
-pub spec fn Secrets.author(self, note: NoteId) -> Text? { @hidden.row(note)?.author }
 
 fn Secrets.secret(self, note: NoteId) -> Secret {
   @hidden.get(note) else panic("every note in the braid has a secret")
 }
 
 // As in "Ann's note #3".
-pub fn Secrets.title(self, note: NoteId) -> Text { "{@secret(note).author}'s note #{Int(note)}" }
+pub fn Secrets.title(self, note: NoteId) -> Text { @secret(note).title(note) }
+
+fn Secret.title(self, note: NoteId) -> Text { "{@author}'s note #{Int(note)}" }
 
 pub fn Secrets.hide(edit self, author: Str, words: Str) -> NoteId fails Refusal {
   claim if succeeds {
@@ -57,7 +57,7 @@ pub fn Secrets.hide(edit self, author: Str, words: Str) -> NoteId fails Refusal 
 
 // Records that someone undid a crossing that pinned this note.
 pub fn Secrets.credit(edit self, note: NoteId, helper: Str) {
-  claim every other: NoteId { @author(other) == (old self).author(other) }
+  claim @is_credited(old self, note, [helper]) and @hidden.differs_only_at(old @hidden, note)
 
   var secret = @secret(note)
   if secret.helpers.any(name => names.same(name, helper)) { return }
@@ -71,13 +71,19 @@ pub fn Secrets.credit(edit self, note: NoteId, helper: Str) {
 }
 
 pub fn Secrets.credit_all(edit self, notes: [NoteId], helpers: [Text]) {
+  claim @has_credited(old self, notes, helpers)
   claim every note: NoteId { @author(note) == (old self).author(note) }
 
-  for note in notes {
-    invariant every other: NoteId { @author(other) == (old self).author(other) }
+  for notes_done, note in notes {
+    invariant every each: NoteId {
+      @is_credited(old self, each, credits_for(each, notes[..notes_done], helpers))
+    }
 
-    for helper in helpers {
-      invariant every other: NoteId { @author(other) == (old self).author(other) }
+    for done, helper in helpers {
+      invariant every each: NoteId {
+        earlier = credits_for(each, notes[..notes_done], helpers)
+        @is_credited(old self, each, if each == note { earlier + helpers[..done] } else { earlier })
+      }
 
       @credit(note, helper)
     }
@@ -89,21 +95,24 @@ pub fn Secrets.read_aloud(edit self, note: NoteId) -> Text {
   claim (old self).is_hidden(note) and not @is_hidden(note)
   claim @hidden.differs_only_at(old @hidden, note)
 
-  secret = @secret(note)
-  var helpers = copy secret.helpers
-  if secret.has_more_helpers { helpers.push("many others") }
+  reading = @secret(note).reading(note)
+  @hidden.remove(note)
+  @gossip.insert(@fallen_count, reading)
+  @gossip.remove(@fallen_count - max_gossip)
+  @fallen_count += 1
+  reading
+}
+
+fn Secret.reading(self, note: NoteId) -> Text {
+  var helpers = copy @helpers
+  if @has_more_helpers { helpers.push("many others") }
   thanks: Text = if helpers.is_empty() {
     "It slipped out before anyone had buried it."
   } else {
     "Freed by {names.in_words(helpers)}."
   }
 
-  reading = "*** {@title(note)} reads:\n***   \"{secret.words}\"\n*** {thanks}"
-  @hidden.remove(note)
-  @gossip.insert(@fallen_count, reading)
-  @gossip.remove(@fallen_count - max_gossip)
-  @fallen_count += 1
-  reading
+  "*** {@title(note)} reads:\n***   \"{@words}\"\n*** {thanks}"
 }
 
 pub fn Secrets.readings(self) -> List<Text> { @gossip.all().values() }

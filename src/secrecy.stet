@@ -1,0 +1,198 @@
+// Proves that what players are sent doesn't depend on what an unread note says. The game calls none
+// of this. Each proof runs the real code on two greens that differ only in one note's words.
+part of actions
+
+// **Tucking a secret gives nothing away.** Whatever its words, it's refused in the same way, or
+// else leaves two such greens.
+pub fn tucks_agree(
+  edit a: Green,
+  edit b: Green,
+  visit: VisitId,
+  words: Text,
+  other_words: Text,
+  now: Moment,
+) -> ProofOnly<Bool> fails nothing {
+  proved require identical(a, b)
+  claim result
+
+  ending = ending_of(() => perform(edit a, visit, :tuck(words), now))
+  other = ending_of(() => perform(edit b, visit, :tuck(other_words), now))
+  proof_only(
+    ending == other and (ending is :refused(_) or a.differs_only_in_words(b, a.secrets.newest()))
+  )
+}
+
+// **The two greens look and sound the same,** in every view, the welcome and the news.
+pub fn views_agree(a: Green, b: Green, note: NoteId, visit: VisitId, view: View, first: Int) -> Bool
+    fails nothing {
+  proved require a.differs_only_in_words(b, note)
+  claim result
+
+  proof secrets.lists_agree(a.secrets, b.secrets, note)
+  views.show(a, visit, view) == views.show(b, visit, view)
+    and views.welcome(a, visit) == views.welcome(b, visit)
+    and a.news_from(first) == b.news_from(first)
+    and a.has_news(first) == b.has_news(first)
+}
+
+// **No action tells them apart.** It's refused in the same way in both, or else they still look and
+// sound the same afterward, unless it made that note fall.
+pub fn actions_agree(
+  edit a: Green,
+  edit b: Green,
+  note: NoteId,
+  visit: VisitId,
+  action: Action,
+  now: Moment,
+) -> ProofOnly<Bool> fails nothing {
+  proved require a.differs_only_in_words(b, note)
+  claim result
+
+  var trial_a = copy a, trial_b = copy b
+  ending = ending_of(() => perform(edit a, visit, action, now))
+  other = ending_of(() => perform(edit b, visit, action, now))
+
+  // The rest only shows the prover why, by doing the same again in two halves.
+  match begin_in_both(edit trial_a, edit trial_b, note, visit, action, now).0 {
+    :refused(refusal) => return proof_only(ending == :refused(refusal) and other == ending)
+    :done(some(turn)) => if dance_in_both(edit trial_a, edit trial_b, note, turn).0
+        is :refused(refusal) {
+      return proof_only(ending == :refused(refusal) and other == ending)
+    }
+    :done(none) => {}
+  }
+
+  prove identical(trial_a, a)
+  prove identical(trial_b, b)
+  proof_only(ending is :done(_) and other is :done(_) and still_agree(a, b, note))
+}
+
+// **Nor does coming or going.**
+pub fn arrivals_agree(
+  edit a: Green,
+  edit b: Green,
+  note: NoteId,
+  visit: VisitId,
+  name: Str,
+  now: Moment,
+) -> ProofOnly<Bool> fails nothing {
+  proved require a.differs_only_in_words(b, note)
+  claim result
+
+  ending = ending_of(() => arrive(edit a, visit, name, now))
+  other = ending_of(() => arrive(edit b, visit, name, now))
+  proof_only(ending == other and (ending is :refused(_) or still_agree(a, b, note)))
+}
+
+pub fn departures_agree(
+  edit a: Green,
+  edit b: Green,
+  note: NoteId,
+  visit: VisitId,
+) -> ProofOnly<Bool> fails nothing {
+  proved require a.differs_only_in_words(b, note)
+  claim result
+
+  leave(edit a, visit)
+  leave(edit b, visit)
+  prove identical(a.braid, b.braid) and identical(a.visitors, b.visitors)
+  prove a.secrets.is_hidden(note) == b.secrets.is_hidden(note)
+  prove if a.secrets.is_hidden(note) { a.secrets.differs_only_in_words(b.secrets, note) }
+  proof_only(still_agree(a, b, note))
+}
+
+// Whether the note has now fallen in both greens, or they still differ only in its words.
+spec fn still_agree(a: Green, b: Green, note: NoteId) -> Bool {
+  a.differs_only_in_words(b, note) or not (a.secrets.is_hidden(note) or b.secrets.is_hidden(note))
+}
+
+type Ending<T> = done(T) | refused(Refusal)
+
+fn ending_of<T>(f: fn() -> T fails Refusal) -> Ending<T> {
+  :done(f() catch refusal { return :refused(refusal) })
+}
+
+// ## Steps of the proof
+
+fn begin_in_both(
+  edit a: Green,
+  edit b: Green,
+  note: NoteId,
+  visit: VisitId,
+  action: Action,
+  now: Moment,
+) -> (Ending<Turn?>, Ending<Turn?>) {
+  proved require a.differs_only_in_words(b, note)
+  claim result.0 == result.1
+  claim if result.0 is :done(turn) {
+    still_agree(a, b, note) and (turn is none or a.differs_only_in_words(b, note))
+  }
+
+  proof secrets.lists_agree(a.secrets, b.secrets, note)
+  ending = ending_of(() => begin(edit a, visit, action, now))
+  other = ending_of(() => begin(edit b, visit, action, now))
+  prove if action is :say(_) { ending == other }
+  prove if action is :take_ribbon(_) { ending == other }
+  prove if action is :drop_ribbon { ending == other }
+  prove if action is :tuck(_) { ending == other }
+  prove if action is :dance(_) { ending == other }
+  prove if action is :ask(_, _) { ending == other }
+  if ending is :refused(_) { return (ending, other) }
+  prove if action is :say(_) | :take_ribbon(_) | :dance(_) { a.differs_only_in_words(b, note) }
+  prove if action is :ask(_, _) { a.differs_only_in_words(b, note) }
+  prove if action is :tuck(_) { a.secrets.differs_only_in_words(b.secrets, note) }
+  prove if action is :tuck(_) { a.differs_only_in_words(b, note) }
+  prove if action is :drop_ribbon {
+    identical(a.braid, b.braid) and identical(a.visitors, b.visitors)
+  }
+
+  prove if action is :drop_ribbon { a.secrets.is_hidden(note) == b.secrets.is_hidden(note) }
+  prove if action is :drop_ribbon and a.secrets.is_hidden(note) {
+    a.secrets.differs_only_in_words(b.secrets, note)
+  }
+
+  prove if action is :drop_ribbon { still_agree(a, b, note) }
+  (ending, other)
+}
+
+fn dance_in_both(
+  edit a: Green,
+  edit b: Green,
+  note: NoteId,
+  turn: Turn,
+) -> (Ending<()>, Ending<()>) {
+  proved require a.differs_only_in_words(b, note)
+  claim result.0 == result.1
+  claim if result.0 is :done(_) { still_agree(a, b, note) }
+
+  var trial_a = copy a, trial_b = copy b
+  endings = (ending_of(() => dance(edit a, turn)), ending_of(() => dance(edit b, turn)))
+  prove endings.0 == endings.1
+  if endings.0 is :refused(_) { return endings }
+
+  // These are the lines of `dance`, taken by each green in turn.
+  outcome = take_step(edit trial_a, turn.ribbon, turn.move) catch _ { return endings }
+  other = take_step(edit trial_b, turn.ribbon, turn.move) catch _ { return endings }
+  prove trial_a.differs_only_in_words(trial_b, note) and outcome == other
+  if outcome is :undone(fallen, loosened) {
+    spec (a_was, b_was) = (trial_a.secrets, trial_b.secrets)
+    trial_a.secrets.credit_all(loosened, turn.helpers)
+    trial_b.secrets.credit_all(loosened, turn.helpers)
+    proof secrets.credits_agree(
+      a_was, b_was, trial_a.secrets, trial_b.secrets, note, loosened, turn.helpers,
+    )
+    if fallen.get(0) is some(each) { fall_in_both(edit trial_a, edit trial_b, note, each) }
+    if fallen.get(1) is some(each) { fall_in_both(edit trial_a, edit trial_b, note, each) }
+  }
+
+  prove identical(trial_a, a)
+  prove identical(trial_b, b)
+  endings
+}
+
+fn fall_in_both(edit a: Green, edit b: Green, note: NoteId, fallen: NoteId) {
+  claim if still_agree(old a, old b, note) { still_agree(a, b, note) }
+
+  flutter_down(edit a, fallen)
+  flutter_down(edit b, fallen)
+}
