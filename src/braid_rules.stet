@@ -2,12 +2,12 @@
 part of braid
 
 // Whether a crossing involves the ribbon at a place.
-spec fn involves(crossing: Crossing, place: Int) -> Bool {
+pub spec fn involves(crossing: Crossing, place: Int) -> Bool {
   place == crossing.left or place == (crossing.left + 1) % 8
 }
 
 // Whether no later crossing involves either of this one's ribbons.
-spec fn is_loose(crossings: [Crossing], at: Int) -> Bool {
+pub spec fn is_loose(crossings: [Crossing], at: Int) -> Bool {
   0 <= at < crossings.size and every later in at + 1..crossings.size {
     not involves(crossings[later], crossings[at].left)
       and not involves(crossings[later], (crossings[at].left + 1) % 8)

@@ -5,7 +5,9 @@
 //       A     |      is drawn half at each edge.
 //      / \    |      A > is the corner of a note, which the margin numbers.
 //     B   A   C
-import ./braid { Braid, Crossing, NoteId }
+part picture_rules
+
+import ./braid { Braid, Crossing, involves, is_loose, NoteId }
 import ./ring { Place, Ribbon, ribbon_count }
 
 const rows_per_page = 5
@@ -19,8 +21,21 @@ type Row = List<Crossing>
 // Returns the rows from the bottom up. Each crossing is as low as it can go, so the first row has
 // exactly those with nothing lying on them.
 fn rows_of(braid: Braid) -> List<Row> {
+  claim lays_out(result, braid.crossings, 0)
+
   var rows = List<Row>(), heights = [0; ribbon_count]
-  for crossing in reverse braid.crossings {
+  for at, crossing in reverse braid.crossings {
+    invariant lays_out(rows, braid.crossings, at)
+    invariant every place in 0..8 {
+      heights[place] == rows_taken(braid.crossings[at..], place) and heights[place] <= rows.size
+    }
+
+    invariant every row in 0..rows.size {
+      every other in rows[row] {
+        heights[other.left] > row and heights[(other.left + 1) % 8] > row
+      }
+    }
+
     height = max(heights[crossing.left], heights[crossing.right()])
     if height == rows.size { rows.push([]) }
     rows[height].push(crossing)
