@@ -19,7 +19,7 @@ spec fn neighbor(step: Step) -> Int {
 }
 
 // Where the ribbon that's on top comes out, below a crossing.
-spec fn top_place(crossing: Crossing) -> Int {
+pub spec fn top_place(crossing: Crossing) -> Int {
   if crossing.top_heads is :right { (crossing.left + 1) % 8 } else { crossing.left }
 }
 
@@ -51,7 +51,7 @@ pub spec fn has_just_gone(braid: Braid, place: Int, pass: ring.Pass) -> Bool {
 }
 
 // The note under the ribbon that comes down into a crossing from one of its two places.
-spec fn note_under(crossing: Crossing, place: Int) -> NoteId? {
+pub spec fn note_under(crossing: Crossing, place: Int) -> NoteId? {
   if place == crossing.left { crossing.left_note } else { crossing.right_note }
 }
 
@@ -81,7 +81,7 @@ pub spec fn origin(crossings: [Crossing], place: Int) -> Int {
   origin(crossings[..crossings.size - 1], swapped(place, last.left, (last.left + 1) % 8))
 }
 
-spec fn swapped(place: Int, a: Int, b: Int) -> Int {
+pub spec fn swapped(place: Int, a: Int, b: Int) -> Int {
   if place == a { b } else if place == b { a } else { place }
 }
 

@@ -7,7 +7,7 @@
 //     B   A   C
 part picture_rules
 
-import ./braid { Braid, Crossing, involves, is_loose, NoteId }
+import ./braid { Braid, Crossing, involves, is_loose, note_under, NoteId, origin, swapped }
 import ./ring { Place, Ribbon, ribbon_count }
 
 const rows_per_page = 5
@@ -81,8 +81,17 @@ pub fn draw(braid: Braid, page: Int) -> List<Text> {
 }
 
 fn order_above(row: Row, below: [Ribbon]) -> List<Ribbon> {
+  proved require is_side_by_side(row) and below.size == 8
+  claim result.size == 8 and every place in 0..8 { result[place] == below[across(row, place)] }
+
   var order = copy below
-  for crossing in row { order.swap(crossing.left, crossing.right()) }
+  for done, crossing in row {
+    invariant order.size == 8
+      and every place in 0..8 { order[place] == below[across(row[..done], place)] }
+
+    order.swap(crossing.left, crossing.right())
+  }
+
   order
 }
 
@@ -95,8 +104,22 @@ fn note_above(row: Row, place: Place) -> NoteId? {
 
 // A ribbon that's only hanging straight isn't named again, so that the crossings stand out.
 fn letters(order: [Ribbon], is_named: fn(Place) -> Bool, note_at: fn(Place) -> NoteId?) -> Text {
+  proved require order.size == 8
+  claim every place in 0..8 {
+    (not is_named(place) or Int(cell(result, 4 * place + 2)) == 'A' + Int(order[place]))
+      and (cell(result, 4 * place + 3) == '>') == (note_at(place) is not none)
+  }
+
   var line = Line {}, captions = List<Text>()
   for place, ribbon in order {
+    invariant line.is_plain()
+    invariant every other in 0..place {
+      (not is_named(other) or Int(line.cells[4 * other + 2]) == 'A' + Int(order[other]))
+        and (line.cells[4 * other + 3] == '>') == (note_at(other) is not none)
+    }
+
+    invariant every other in place..8 { line.cells[4 * other + 3] == ' ' }
+
     line.cells[column_of(place)] = if is_named(place) { ribbon.letter()[0] } else { '|' }
     if note_at(place) is some(note) {
       line.cells[column_of(place) + 1] = '>'
@@ -109,8 +132,20 @@ fn letters(order: [Ribbon], is_named: fn(Place) -> Bool, note_at: fn(Place) -> N
 }
 
 fn slants(row: Row, on_left: u8, on_right: u8) -> Text {
+  proved require 32 <= on_left < 127 and 32 <= on_right < 127
+  claim has_slants(result, row, on_left, on_right)
+
   var line = straight_ribbons(row)
-  for crossing in row {
+  for done, crossing in row {
+    invariant line.is_plain()
+    invariant every place in 0..8 {
+      line.cells[4 * place + 2] == (if is_crossed(row, place) { ' ' } else { '|' })
+        and line.cells[4 * place + 3]
+          == (if row[..done].any(it => it.left == place) { on_left } else { ' ' })
+        and line.cells[4 * place + 1]
+          == (if row[..done].any(it => (it.left + 1) % 8 == place) { on_right } else { ' ' })
+    }
+
     line.cells[column_of(crossing.left) + 1] = on_left
     line.cells[column_of(crossing.right()) - 1] = on_right
   }
@@ -119,8 +154,18 @@ fn slants(row: Row, on_left: u8, on_right: u8) -> Text {
 }
 
 fn meetings(row: Row, above: [Ribbon]) -> Text {
+  proved require is_side_by_side(row) and above.size == 8
+  claim has_meetings(result, row, above)
+
   var line = straight_ribbons(row)
-  for crossing in row {
+  for done, crossing in row {
+    invariant line.is_plain()
+    invariant every place in 0..8 {
+      line.cells[4 * place + 2] == if is_crossed(row, place) { ' ' } else { '|' }
+    }
+
+    invariant every earlier in row[..done] { names_top(line.cells, earlier, above) }
+
     top = above[if crossing.top_heads is :right { crossing.left } else { crossing.right() }]
 
     // These are the same column, except behind the pole.
@@ -132,6 +177,11 @@ fn meetings(row: Row, above: [Ribbon]) -> Text {
 }
 
 fn straight_ribbons(row: Row) -> Line {
+  claim every column in 0..33 {
+    result.cells[column]
+      == if column % 4 == 2 and not is_crossed(row, column / 4) { '|' } else { ' ' }
+  }
+
   var line = Line {}
   for place in 0..ribbon_count {
     if not crosses(row, place) { line.cells[column_of(place)] = '|' }
@@ -142,4 +192,14 @@ fn straight_ribbons(row: Row) -> Line {
 
 type Line { cells: [u8; width + 1] = [' '; width + 1] }
 
-fn Line.text(self) -> Text { @cells.utf8_lossy().trim_end() }
+fn Line.text(self) -> Text {
+  proved require @is_plain()
+  claim result.size <= 33 and every column in 0..33 { cell(result, column) == @cells[column] }
+  claim result.is_ascii()
+
+  @cells.utf8_lossy().trim_end()
+}
+
+spec fn Line.is_plain(self) -> Bool {
+  every byte in @cells { 32 <= byte < 127 }
+}

@@ -76,3 +76,42 @@ spec fn lays_out(rows: [Row], crossings: [Crossing], from: Int) -> Bool {
       }
     }
 }
+
+// ## One line
+
+// What a line has in a column. Blanks at its end are left off.
+spec fn cell(line: [u8], column: Int) -> u8 { line.get(column) else ' ' }
+
+spec fn is_crossed(row: [Crossing], place: Int) -> Bool {
+  any crossing in row { involves(crossing, place) }
+}
+
+// Where the ribbon at a place is on the other side of a row.
+spec fn across(row: [Crossing], place: Int) -> Int {
+  claim if 0 <= place < 8 { 0 <= result < 8 }
+
+  if row.any(it => it.left == place) { return (place + 1) % 8 }
+  if row.any(it => (it.left + 1) % 8 == place) { (place + 7) % 8 } else { place }
+}
+
+spec fn has_slants(line: [u8], row: [Crossing], on_left: u8, on_right: u8) -> Bool {
+  every place in 0..8 {
+    cell(line, 4 * place + 2) == (if is_crossed(row, place) { ' ' } else { '|' })
+      and cell(line, 4 * place + 3) == (if row.any(it => it.left == place) { on_left } else { ' ' })
+      and cell(line, 4 * place + 1)
+        == (if row.any(it => (it.left + 1) % 8 == place) { on_right } else { ' ' })
+  }
+}
+
+spec fn names_top(line: [u8], crossing: Crossing, above: [Ribbon]) -> Bool {
+  right = (crossing.left + 1) % 8
+  above.get(if crossing.top_heads is :right { crossing.left } else { right }) is some(top)
+    and Int(cell(line, 4 * crossing.left + 4)) == 'A' + Int(top)
+    and Int(cell(line, 4 * right)) == 'A' + Int(top)
+}
+
+spec fn has_meetings(line: [u8], row: [Crossing], above: [Ribbon]) -> Bool {
+  (every crossing in row { names_top(line, crossing, above) }) and every place in 0..8 {
+    cell(line, 4 * place + 2) == if is_crossed(row, place) { ' ' } else { '|' }
+  }
+}

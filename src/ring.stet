@@ -8,7 +8,11 @@ pub type Place = Int where 0 <= it < ribbon_count
 // On a bare pole, the ribbons hang in this order.
 pub type Ribbon = amber | blue | crimson | damson | emerald | fawn | gold | heather
 
-pub fn Ribbon.letter(self) -> Text { @name.first_bytes(1).upper_ascii() }
+pub fn Ribbon.letter(self) -> Text {
+  claim result.size == 1 and Int(result[0]) == 'A' + Int(self)
+
+  @name.first_bytes(1).upper_ascii()
+}
 
 // Reads a ribbon's color or its letter.
 pub fn ribbon_called(word: Str) -> Ribbon? {
