@@ -19,7 +19,7 @@ spec fn neighbor(step: Step) -> Int {
 }
 
 // Where the ribbon that's on top comes out, below a crossing.
-pub spec fn top_place(crossing: Crossing) -> Int {
+spec fn top_place(crossing: Crossing) -> Int {
   if crossing.top_heads is :right { (crossing.left + 1) % 8 } else { crossing.left }
 }
 
@@ -36,7 +36,7 @@ spec fn buries(braid: Braid, step: Step) -> Bool {
 }
 
 // Whether this step, on this braid, ought to undo the crossing at `at`.
-spec fn undoes(braid: Braid, step: Step, at: Int) -> Bool {
+pub spec fn undoes(braid: Braid, step: Step, at: Int) -> Bool {
   is_loose(braid.crossings, at)
     and reverses(step, braid.crossings[at])
     and braid.held[step.from] is none

@@ -7,8 +7,10 @@
 //     B   A   C
 part picture_rules
 
-import ./braid { Braid, Crossing, involves, is_loose, note_under, NoteId, origin, swapped }
-import ./ring { Place, Ribbon, ribbon_count }
+import ./braid {
+  Braid, Crossing, involves, is_loose, note_under, NoteId, origin, origins_differ, swapped, undoes,
+}
+import ./ring { Place, Ribbon, ribbon_count, Step }
 
 const rows_per_page = 5
 const width = 4 * ribbon_count
@@ -46,11 +48,30 @@ fn rows_of(braid: Braid) -> List<Row> {
   rows
 }
 
-pub fn page_count(braid: Braid) -> Int { max(rows_of(braid).size.ceil_div(rows_per_page), 1) }
+pub fn page_count(braid: Braid) -> Int {
+  // Every crossing is on some page.
+  claim every at in 0..braid.crossings.size { level(braid.crossings, at) < 5 * result }
+
+  max(rows_of(braid).size.ceil_div(rows_per_page), 1)
+}
 
 // Page 1 is at the dancers' hands, and later pages are further up the pole.
 pub fn draw(braid: Braid, page: Int) -> List<Text> {
   require 1 <= page <= page_count(braid)
+
+  // Each crossing whose row is on this page is drawn there, and no other is.
+  claim result.size % 4 == 1 and result.size <= 21
+  claim every at in 0..braid.crossings.size {
+    row = level(braid.crossings, at) - 5 * (page - 1)
+    if 0 <= row < 5 { 4 * row + 4 < result.size }
+  }
+
+  claim every row in 0..result.size / 4 {
+    shows_row(result.reversed(), row, braid.crossings, 5 * (page - 1) + row)
+  }
+
+  // The last line of the first page has the ribbons that the dancers hold, and their thumbs' notes.
+  claim if page == 1 { shows_hands(result[result.size - 1], braid) }
 
   rows = rows_of(braid)
   first = (page - 1) * rows_per_page
@@ -58,11 +79,22 @@ pub fn draw(braid: Braid, page: Int) -> List<Text> {
 
   // This works upward from the dancers, and turns the lines over at the end.
   var order = List.filled_by(ribbon_count, place => braid.ribbon_at(place))
-  for row in rows[..first] { order = order_above(row, order) }
+  for done, row in rows[..first] {
+    invariant is_order_below(order, braid.crossings, rows, done)
+
+    order = order_above(row, order)
+  }
 
   var lines = List<Text>()
   lines.push(letters(order, _ => true, place => if page == 1 { braid.held[place] } else { none }))
   for at in first..end {
+    invariant is_order_below(order, braid.crossings, rows, at)
+    invariant lines.size == 4 * (at - first) + 1
+    invariant if page == 1 { shows_hands(lines[0], braid) }
+    invariant if at < end { names_crossers(lines[lines.size - 1], rows[at], order) }
+    invariant every done in 0..at - first { shows_row(lines, done, braid.crossings, first + done) }
+
+    spec (below, earlier) = (order, lines)
     row = rows[at]
     lines.push(slants(row, '/', '\\'))
     order = order_above(row, order)
@@ -75,8 +107,14 @@ pub fn draw(braid: Braid, page: Int) -> List<Text> {
         place => note_above(row, place),
       )
     )
+    prove every done in 0..at - first { shows_row(lines, done, braid.crossings, first + done) } by {
+      prove every i in 0..earlier.size { lines[i] == earlier[i] }
+    }
+
+    proof row_is_shown(lines, at - first, braid.crossings, rows, at, below, order)
   }
 
+  prove lines.reversed().reversed() == lines
   lines.reversed()
 }
 

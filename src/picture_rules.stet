@@ -115,3 +115,238 @@ spec fn has_meetings(line: [u8], row: [Crossing], above: [Ribbon]) -> Bool {
     cell(line, 4 * place + 2) == if is_crossed(row, place) { ' ' } else { '|' }
   }
 }
+
+// ## A page
+
+spec fn has_letter(line: [u8], place: Int, ribbon: Int) -> Bool {
+  Int(cell(line, 4 * place + 2)) == 'A' + ribbon
+}
+
+spec fn has_corner(line: [u8], place: Int) -> Bool { cell(line, 4 * place + 3) == '>' }
+
+spec fn shows_hands(line: [u8], braid: Braid) -> Bool {
+  every place in 0..8 {
+    has_letter(line, place, origin(braid.crossings, place))
+      and has_corner(line, place) == (braid.held[place] is not none)
+  }
+}
+
+// The ribbon whose letter is drawn where a crossing's two ribbons meet.
+spec fn ribbon_on_top(crossings: [Crossing], at: Int) -> Int {
+  crossing = crossings.get(at) else return 0
+  origin(crossings[..at], (crossing.left + if crossing.top_heads is :right { 0 } else { 1 }) % 8)
+}
+
+// **The advice in `help` works.** With no thumb in the way, a step across a crossing in the bottom
+// row undoes it exactly when the ribbon whose letter is drawn there stays on top.
+pub proof fn top_stays_on_top(braid: Braid, at: Int, step: Step) {
+  spec crossings = braid.crossings
+
+  require 0 <= at < crossings.size, level(crossings, at) == 0
+  require involves(crossings[at], step.from), involves(crossings[at], step.to())
+  require braid.held[step.from] is none, braid.held[step.to()] is none
+
+  claim undoes(braid, step, at)
+    == ((step.pass is :over) == (origin(crossings, step.from) == ribbon_on_top(crossings, at)))
+
+  bottom_row_is_loose(crossings, at)
+  hangs_past(crossings, at + 1, crossings.size, step.from)
+  origins_differ(crossings[..at], step.from, step.to())
+}
+
+// Whether a page's lines, counted from its foot, have just the crossings of one level in this row.
+spec fn shows_row(lines: [Text], row: Int, crossings: [Crossing], height: Int) -> Bool {
+  foot = 4 * row
+  0 <= foot
+    and foot + 4 < lines.size
+    and is_drawn(
+      lines[foot],
+      lines[foot + 1],
+      lines[foot + 2],
+      lines[foot + 3],
+      lines[foot + 4],
+      crossings,
+      height,
+    )
+}
+
+spec fn is_drawn(
+  foot: [u8],
+  lower: [u8],
+  middle: [u8],
+  upper: [u8],
+  head: [u8],
+  crossings: [Crossing],
+  height: Int,
+) -> Bool {
+  opaque
+  (every at in 0..crossings.size {
+    crossing = crossings[at]
+    (left, right) = (crossing.left, (crossing.left + 1) % 8)
+    (from_left, from_right) = (origin(crossings[..at], left), origin(crossings[..at], right))
+    on_top = ribbon_on_top(crossings, at)
+    if level(crossings, at) == height {
+      has_letter(head, left, from_left)
+        and has_letter(head, right, from_right)
+        and has_corner(head, left) == (crossing.left_note is not none)
+        and has_corner(head, right) == (crossing.right_note is not none)
+        and cell(upper, 4 * left + 3) == '\\'
+        and cell(upper, 4 * right + 1) == '/'
+        and Int(cell(middle, 4 * left + 4)) == 'A' + on_top
+        and Int(cell(middle, 4 * right)) == 'A' + on_top
+        and cell(lower, 4 * left + 3) == '/'
+        and cell(lower, 4 * right + 1) == '\\'
+        and has_letter(foot, left, from_right)
+        and has_letter(foot, right, from_left)
+    }
+  })
+    and every place in 0..8 {
+      (any at in 0..crossings.size {
+        level(crossings, at) == height and involves(crossings[at], place)
+      })
+        or (hangs_straight(upper, place)
+          and hangs_straight(lower, place)
+          and cell(middle, 4 * place + 2) == '|'
+          and not has_corner(head, place))
+    }
+}
+
+spec fn hangs_straight(line: [u8], place: Int) -> Bool {
+  cell(line, 4 * place + 1) == ' '
+    and cell(line, 4 * place + 2) == '|'
+    and cell(line, 4 * place + 3) == ' '
+}
+
+// ## Steps of the proof
+
+// The ribbon that's at a place just below a row, found by following it up from the dancers.
+spec fn ribbon_below(crossings: [Crossing], rows: [Row], height: Int, place: Int) -> Int {
+  if height <= 0 or height > rows.size { return origin(crossings, place) }
+  ribbon_below(crossings, rows, height - 1, across(rows[height - 1], place))
+}
+
+spec fn is_order_below(order: [Ribbon], crossings: [Crossing], rows: [Row], height: Int) -> Bool {
+  order.size == 8 and every place in 0..8 {
+    Int(order[place]) == ribbon_below(crossings, rows, height, place)
+  }
+}
+
+spec fn names_crossers(line: [u8], row: [Crossing], order: [Ribbon]) -> Bool {
+  order.size == 8 and every place in 0..8 {
+    if is_crossed(row, place) { has_letter(line, place, Int(order[place])) }
+  }
+}
+
+proof fn hangs_past(crossings: [Crossing], from: Int, to: Int, place: Int) {
+  require 0 <= from <= to <= crossings.size
+  require every at in from..to { not involves(crossings[at], place) }
+  decreases to - from
+  claim origin(crossings[..to], place) == origin(crossings[..from], place)
+
+  if from < to { hangs_past(crossings, from, to - 1, place) }
+}
+
+// Drawing the crossings out of their order names the same ribbons. `cut` parts the crossings at a
+// place that are drawn below this height from those that aren't.
+proof fn names_the_real_ribbon(
+  crossings: [Crossing],
+  rows: [Row],
+  height: Int,
+  place: Int,
+  cut: Int,
+) {
+  require lays_out(rows, crossings, 0),
+    0 <= height <= rows.size,
+    0 <= place < 8,
+    0 <= cut <= crossings.size
+  require every at in 0..crossings.size {
+    if involves(crossings[at], place) { (at < cut) == (level(crossings, at) >= height) }
+  }
+
+  decreases height
+  claim ribbon_below(crossings, rows, height, place) == origin(crossings[..cut], place)
+
+  if height == 0 {
+    hangs_past(crossings, cut, crossings.size, place)
+  } else if range_list(0, crossings.size)
+        .first_where(at => level(crossings, at) == height - 1 and involves(crossings[at], place))
+      is some(at) {
+    other = swapped(place, crossings[at].left, (crossings[at].left + 1) % 8)
+    is_its_own_cut(crossings, at, place)
+    is_its_own_cut(crossings, at, other)
+    prove rows[height - 1].has(crossings[at])
+    prove across(rows[height - 1], place) == other
+    names_the_real_ribbon(crossings, rows, height - 1, other, at + 1)
+    hangs_past(crossings, cut, at, place)
+  } else {
+    prove not is_crossed(rows[height - 1], place)
+    names_the_real_ribbon(crossings, rows, height - 1, place, cut)
+  }
+}
+
+proof fn is_its_own_cut(crossings: [Crossing], at: Int, place: Int) {
+  require 0 <= at < crossings.size, involves(crossings[at], place)
+  claim every other in 0..crossings.size {
+    if involves(crossings[other], place) {
+      (if other < at { level(crossings, other) > level(crossings, at) })
+        and (if other > at { level(crossings, other) < level(crossings, at) })
+    }
+  } by {
+    if involves(crossings[other], place) and other != at {
+      pins_are_drawn_lower(crossings, min(at, other), max(at, other), place)
+    }
+  }
+}
+
+proof fn names_both_ends(crossings: [Crossing], rows: [Row], at: Int, place: Int) {
+  require lays_out(rows, crossings, 0), 0 <= at < crossings.size, involves(crossings[at], place)
+
+  spec height = level(crossings, at)
+  claim ribbon_below(crossings, rows, height + 1, place) == origin(crossings[..at], place)
+  claim ribbon_below(crossings, rows, height, place)
+    == origin(crossings[..at], swapped(place, crossings[at].left, (crossings[at].left + 1) % 8))
+
+  is_its_own_cut(crossings, at, place)
+  names_the_real_ribbon(crossings, rows, height + 1, place, at)
+  names_the_real_ribbon(crossings, rows, height, place, at + 1)
+}
+
+proof fn row_is_shown(
+  lines: [Text],
+  row: Int,
+  crossings: [Crossing],
+  rows: [Row],
+  height: Int,
+  below: [Ribbon],
+  above: [Ribbon],
+) {
+  require lays_out(rows, crossings, 0), 0 <= height < rows.size, 0 <= row, 4 * row + 4 < lines.size
+  require is_order_below(below, crossings, rows, height),
+    is_order_below(above, crossings, rows, height + 1)
+  require names_crossers(lines[4 * row], rows[height], below)
+  require has_slants(lines[4 * row + 1], rows[height], '/', '\\')
+  require has_meetings(lines[4 * row + 2], rows[height], above)
+  require has_slants(lines[4 * row + 3], rows[height], '\\', '/')
+  require names_crossers(lines[4 * row + 4], rows[height], above)
+  require every place in 0..8 {
+    has_corner(lines[4 * row + 4], place) == any crossing in rows[height] {
+      involves(crossing, place) and note_under(crossing, place) is not none
+    }
+  }
+
+  claim shows_row(lines, row, crossings, height)
+
+  prove every at in 0..crossings.size {
+    (left, right) = (crossings[at].left, (crossings[at].left + 1) % 8)
+    if level(crossings, at) == height {
+      rows[height].has(crossings[at])
+        and Int(above[left]) == origin(crossings[..at], left)
+        and Int(below[right]) == Int(above[left])
+        and Int(above[right]) == origin(crossings[..at], right)
+        and Int(below[left]) == Int(above[right])
+    }
+  } by {
+    names_both_ends(crossings, rows, at, crossings[at].left)
+    names_both_ends(crossings, rows, at, (crossings[at].left + 1) % 8)
+  }
+}
