@@ -19,12 +19,7 @@ pub fn open_green(edit green: Green) {
   claim every held in green.braid.held { held is none }
   claim if (old green).notes_match() { green.notes_match() }
 
-  for place in 0..ring.ribbon_count {
-    invariant every earlier in 0..place { green.braid.held[earlier] is none }
-    invariant if (old green).notes_match() { green.notes_match() }
-
-    lift_thumb(edit green, place)
-  }
+  for place in 0..ring.ribbon_count { lift_thumb(edit green, place) }
 }
 
 pub fn arrive(edit green: Green, visit: VisitId, name: Str, now: Moment) fails Refusal {
@@ -66,7 +61,6 @@ pub fn relieve_dozers(edit green: Green, now: Moment) {
 
   visitors = green.visitors.all().to_list()
   for done, (visit, visitor) in visitors {
-    invariant green.is_as_sound_as(old green) and green.only_lost_abandoned_notes(old green)
     invariant every i in 0..visitors.size {
       green.visitors.row(visitors[i].0)
         == if i < done { after_dozing(visitors[i].1, now) } else { visitors[i].1 }

@@ -62,6 +62,7 @@ pub fn Braid.ribbon_at(self, place: Place) -> Ribbon {
 
   var above: Place = place
   for at, crossing in reverse @crossings {
+    // It's the same ribbon all the way up.
     invariant origin(@crossings[..at], above) == origin(@crossings, place)
 
     above = crossing.across(above)
@@ -72,9 +73,7 @@ pub fn Braid.ribbon_at(self, place: Place) -> Ribbon {
 
 pub fn Braid.place_of(self, ribbon: Ribbon) -> Place {
   claim origin(@crossings, result) == Int(ribbon)
-  claim every other in 0..8 { other == result or origin(@crossings, other) != Int(ribbon) } by {
-    if other != result { origins_differ(@crossings, other, result) }
-  }
+  claim every other in 0..8 { other == result or origin(@crossings, other) != Int(ribbon) }
 
   var place: Place = Int(ribbon)
   for crossing in @crossings { place = crossing.across(place) }

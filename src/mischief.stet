@@ -43,9 +43,6 @@ pub fn make_if_due(edit green: Green) {
 
   if not is_due(green) { return }
   for length in dance_lengths {
-    invariant if has_no_thumbs(old green) { has_no_thumbs(green) }
-    invariant if (old green).notes_match() { green.notes_match() }
-
     hide_rumor(edit green, length) catch _ { panic("`is_due` found room for the whole batch") }
   }
 }

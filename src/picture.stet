@@ -123,12 +123,7 @@ fn order_above(row: Row, below: [Ribbon]) -> List<Ribbon> {
   claim result.size == 8 and every place in 0..8 { result[place] == below[across(row, place)] }
 
   var order = copy below
-  for done, crossing in row {
-    invariant order.size == 8
-      and every place in 0..8 { order[place] == below[across(row[..done], place)] }
-
-    order.swap(crossing.left, crossing.right())
-  }
+  for crossing in row { order.swap(crossing.left, crossing.right()) }
 
   order
 }
@@ -150,7 +145,6 @@ fn letters(order: [Ribbon], is_named: fn(Place) -> Bool, note_at: fn(Place) -> N
 
   var line = Line {}, captions = List<Text>()
   for place, ribbon in order {
-    invariant line.is_plain()
     invariant every other in 0..place {
       (not is_named(other) or Int(line.cells[4 * other + 2]) == 'A' + Int(order[other]))
         and (line.cells[4 * other + 3] == '>') == (note_at(other) is not none)
@@ -175,7 +169,6 @@ fn slants(row: Row, on_left: u8, on_right: u8) -> Text {
 
   var line = straight_ribbons(row)
   for done, crossing in row {
-    invariant line.is_plain()
     invariant every place in 0..8 {
       line.cells[4 * place + 2] == (if is_crossed(row, place) { ' ' } else { '|' })
         and line.cells[4 * place + 3]
@@ -197,7 +190,6 @@ fn meetings(row: Row, above: [Ribbon]) -> Text {
 
   var line = straight_ribbons(row)
   for done, crossing in row {
-    invariant line.is_plain()
     invariant every place in 0..8 {
       line.cells[4 * place + 2] == if is_crossed(row, place) { ' ' } else { '|' }
     }

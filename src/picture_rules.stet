@@ -273,13 +273,9 @@ proof fn names_the_real_ribbon(
       is some(at) {
     other = swapped(place, crossings[at].left, (crossings[at].left + 1) % 8)
     is_its_own_cut(crossings, at, place)
-    is_its_own_cut(crossings, at, other)
-    prove rows[height - 1].has(crossings[at])
-    prove across(rows[height - 1], place) == other
     names_the_real_ribbon(crossings, rows, height - 1, other, at + 1)
     hangs_past(crossings, cut, at, place)
   } else {
-    prove not is_crossed(rows[height - 1], place)
     names_the_real_ribbon(crossings, rows, height - 1, place, cut)
   }
 }
@@ -346,6 +342,7 @@ proof fn row_is_shown(
         and Int(below[left]) == Int(above[right])
     }
   } by {
+    // Each of the two ribbons comes in at one place and leaves at the other.
     names_both_ends(crossings, rows, at, crossings[at].left)
     names_both_ends(crossings, rows, at, (crossings[at].left + 1) % 8)
   }

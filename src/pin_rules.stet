@@ -69,16 +69,8 @@ proof fn lowest_pin_is_loose(crossings: [Crossing], at: Int, note: NoteId) {
   }
 
   if at < crossings.size - 1 {
-    pins_grow(crossings[..crossings.size - 1], at + 1, note)
     lowest_pin_is_loose(crossings[..crossings.size - 1], at, note)
   }
-}
-
-proof fn pins_grow(crossings: [Crossing], size: Int, note: NoteId) {
-  require 0 <= size <= crossings.size
-  claim pins(crossings[..size], note) <= pins(crossings, note)
-
-  if size < crossings.size { pins_grow(crossings[..crossings.size - 1], size, note) }
 }
 
 // **A note can't be freed in fewer steps than its count,** whichever steps they are. Like
@@ -111,7 +103,6 @@ pub fn dance_free(edit braid: Braid, note: NoteId) {
   for done in 0..count {
     invariant every held in braid.held { held is none }
     invariant pins(braid.crossings, note) == count - done
-    invariant Braid.dance.calls.size == done
 
     at = lowest_pin(braid, note)
     crossing = braid.crossings[at]
@@ -132,6 +123,7 @@ fn lowest_pin(braid: Braid, note: NoteId) -> Size {
   claim is_pin(braid.crossings, result, note) and is_loose(braid.crossings, result)
 
   for at in reverse 0..braid.crossings.size {
+    // None of the crossings that have been passed is a pin.
     invariant pins(braid.crossings[..at], note) == pins(braid.crossings, note)
 
     if braid.notes_pinned_by(at).has(note) {

@@ -75,10 +75,6 @@ pub fn Secrets.credit_all(edit self, notes: [NoteId], helpers: [Text]) {
   claim every note: NoteId { @author(note) == (old self).author(note) }
 
   for notes_done, note in notes {
-    invariant every each: NoteId {
-      @is_credited(old self, each, credits_for(each, notes[..notes_done], helpers))
-    }
-
     for done, helper in helpers {
       invariant every each: NoteId {
         earlier = credits_for(each, notes[..notes_done], helpers)
