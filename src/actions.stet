@@ -15,6 +15,7 @@ const time_to_doze_off = 10m
 
 // After a crash the players are gone, so nothing pins the notes that were under their thumbs.
 pub fn open_green(edit green: Green) {
+  claim green.secrets.follows(old green.secrets)
   claim identical(green.visitors, old green.visitors)
   claim every held in green.braid.held { held is none }
   claim if (old green).notes_match() { green.notes_match() }
@@ -84,6 +85,17 @@ pub fn perform(edit green: Green, visit: VisitId, action: Action, now: Moment) f
   claim if succeeds { green.visitors.differs_only_at(old green.visitors, visit) }
   claim if succeeds {
     green.visitors.row(visit)?.name == (old green).visitors.row(visit)?.name
+  }
+
+  // A secret is hidden in the player's own name, under their own thumb, just as they worded it.
+  claim if succeeds and action is :tuck(words) and (old green).nobody_shares() {
+    note = green.secrets.newest()
+    green.secrets.says(note, words)
+      and green.secrets.author(note) == green.visitors.row(visit)?.name
+      and every place in 0..8 {
+        green.braid.held[place]
+          == if green.stands_at(visit, place) { note } else { (old green).braid.held[place] }
+      }
   }
 
   // Words are passed on once, under the name of whoever said them.
@@ -188,6 +200,7 @@ fn let_go(edit green: Green, visit: VisitId, ribbon: Ribbon) {
 }
 
 fn lift_thumb(edit green: Green, place: Place) {
+  claim green.secrets.follows(old green.secrets)
   claim identical(green.visitors, old green.visitors)
   claim green.braid.crossings == old green.braid.crossings
   claim every other in 0..8 {
@@ -211,7 +224,7 @@ fn flutter_down(edit green: Green, note: NoteId) {
   }
 
   claim identical(green.braid, old green.braid) and identical(green.visitors, old green.visitors)
-  claim (old green).secrets.is_hidden(note)
+  claim (old green).secrets.is_hidden(note) and green.secrets.follows(old green.secrets)
   claim every other: NoteId {
     green.secrets.author(other)
       == if other == note { none } else { (old green).secrets.author(other) }

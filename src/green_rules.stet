@@ -43,6 +43,7 @@ pub spec fn Green.is_as_sound_as(self, before: Green) -> Bool {
   (if before.notes_match() { @notes_match() })
     and (if before.notes_match() and before.has_no_stray_thumb() { @has_no_stray_thumb() })
     and (if before.nobody_shares() { @nobody_shares() })
+    and @secrets.follows(before.secrets)
 }
 
 pub proof fn a_new_green_is_sound() {

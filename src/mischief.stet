@@ -49,6 +49,7 @@ pub fn make_if_due(edit green: Green) {
 
 fn hide_rumor(edit green: Green, length: Int) {
   proved require length >= 1
+  claim if succeeds { green.secrets.follows(old green.secrets) }
   claim if succeeds and has_no_thumbs(old green) { has_no_thumbs(green) }
   claim if succeeds and (old green).notes_match() { green.notes_match() }
 

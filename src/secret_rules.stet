@@ -5,7 +5,21 @@ pub spec fn Secrets.is_hidden(self, note: NoteId) -> Bool { @hidden.row(note) is
 
 pub spec fn Secrets.author(self, note: NoteId) -> Text? { @hidden.row(note)?.author }
 
+pub spec fn Secrets.says(self, note: NoteId, words: Str) -> Bool {
+  @hidden.row(note)?.words == words
+}
+
 pub spec fn Secrets.newest(self) -> NoteId { NoteId(@tucked_count) }
+
+// Whether each unread secret is one from before, with the same author and words, or else has a
+// number that was given out since. So a secret that has fallen never comes back.
+pub spec fn Secrets.follows(self, before: Secrets) -> Bool {
+  @tucked_count >= before.tucked_count and every note: NoteId {
+    if @hidden.row(note) is some(now) and not (before.tucked_count < Int(note) <= @tucked_count) {
+      before.hidden.row(note) is some(was) and now.author == was.author and now.words == was.words
+    }
+  }
+}
 
 spec data Thanks { names: List<Text>, has_more: Bool }
 

@@ -42,11 +42,14 @@ pub fn Secrets.title(self, note: NoteId) -> Text { @secret(note).title(note) }
 fn Secret.title(self, note: NoteId) -> Text { "{@author}'s note #{Int(note)}" }
 
 pub fn Secrets.hide(edit self, author: Str, words: Str) -> NoteId fails Refusal {
+  claim if succeeds { @follows(old self) }
   claim if succeeds {
     not (old self).is_hidden(result) and @author(result) == author
   }
 
   claim if succeeds { @hidden.differs_only_at(old @hidden, result) }
+  claim if succeeds { result == @newest() and @says(result, words) }
+  claim fails == ((old @hidden).size() >= 200)
 
   if @hidden.size() >= max_hidden { fail Refusal.too_many_notes }
   @tucked_count += 1
@@ -71,6 +74,7 @@ pub fn Secrets.credit(edit self, note: NoteId, helper: Str) {
 }
 
 pub fn Secrets.credit_all(edit self, notes: [NoteId], helpers: [Text]) {
+  claim @follows(old self)
   claim @has_credited(old self, notes, helpers)
   claim every note: NoteId { @author(note) == (old self).author(note) }
 
@@ -88,8 +92,10 @@ pub fn Secrets.credit_all(edit self, notes: [NoteId], helpers: [Text]) {
 
 // Returns the reading, which is gossip from then on.
 pub fn Secrets.read_aloud(edit self, note: NoteId) -> Text {
+  claim @follows(old self)
   claim (old self).is_hidden(note) and not @is_hidden(note)
   claim @hidden.differs_only_at(old @hidden, note)
+  claim (old @hidden).row(note) is some(secret) and result.contains(secret.words)
 
   reading = @secret(note).reading(note)
   @hidden.remove(note)
@@ -100,6 +106,8 @@ pub fn Secrets.read_aloud(edit self, note: NoteId) -> Text {
 }
 
 fn Secret.reading(self, note: NoteId) -> Text {
+  claim result.contains(@words)
+
   var helpers = copy @helpers
   if @has_more_helpers { helpers.push("many others") }
   thanks: Text = if helpers.is_empty() {
