@@ -13,9 +13,9 @@
 1. A note falls exactly when nothing pins it: never while a crossing lies on it, and at once when
    the last one comes off.
 2. Any tangle can be danced out.
-3. Nobody reads a secret before it falls, and no secret is lost or falls twice.
+3. Nobody learns anything of a secret's words before it falls, and no secret is lost or falls twice.
 4. A step swaps two neighbors, and either adds one crossing or undoes the one that it reverses.
-5. Everyone sees the same braid, and the picture shows the real one.
+5. Everyone sees the same braid, and the picture and the counts in `notes` show the real one.
 6. The braid and its notes outlast every visit, and a step that was announced survives a crash.
 7. Nobody can dance or speak as someone else.
 
@@ -38,6 +38,7 @@
 - A name is 2 to 16 ASCII letters or digits, beginning with a letter, and is unique among those
   present whatever its case. Villagers' names, colors and a few of the game's words are reserved. A
   newcomer has five minutes to give one.
+- Below the picture, a name is cut to seven letters, so Barnaby2 looks like Barnaby. `who` has it whole.
 - A line is at most 500 bytes of UTF-8, with no control characters. After a burst of 30, a
   connection's lines are slowed to five a second.
 - The green holds 256 connections. One that falls 1,000 announcements behind is told that it missed some.
