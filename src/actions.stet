@@ -200,6 +200,7 @@ fn let_go(edit green: Green, visit: VisitId, ribbon: Ribbon) {
 }
 
 fn lift_thumb(edit green: Green, place: Place) {
+  claim if (old green).braid.held[place] is some(note) { flutter_down(note: note) called }
   claim green.secrets.follows(old green.secrets)
   claim identical(green.visitors, old green.visitors)
   claim green.braid.crossings == old green.braid.crossings
@@ -219,6 +220,7 @@ fn lift_thumb(edit green: Green, place: Place) {
 
 fn flutter_down(edit green: Green, note: NoteId) {
   // The green is told just what the note says.
+  claim Secrets.read_aloud(note: note) called
   claim after Secrets.read_aloud(_, _) returned reading {
     any Green.announce(_, line) returned _ { line.ends_with(reading) }
   }
@@ -268,6 +270,13 @@ fn ask(edit green: Green, asker: Text, ribbon: Ribbon, move: Move) -> Turn? fail
 }
 
 fn dance(edit green: Green, turn: Turn) fails Refusal {
+  // Each note that falls is read to the green.
+  claim every note: NoteId {
+    if succeeds and (old green).secrets.is_hidden(note) and not green.secrets.is_hidden(note) {
+      flutter_down(note: note) called
+    }
+  }
+
   claim if succeeds { green.is_as_sound_as(old green) }
 
   if take_step(edit green, turn.ribbon, turn.move) is :undone(fallen, loosened) {

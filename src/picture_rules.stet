@@ -342,8 +342,10 @@ proof fn row_is_shown(
         and Int(below[left]) == Int(above[right])
     }
   } by {
-    // Each of the two ribbons comes in at one place and leaves at the other.
+    // One ribbon comes in on the left, and leaves on the right.
     names_both_ends(crossings, rows, at, crossings[at].left)
+
+    // The other goes the opposite way.
     names_both_ends(crossings, rows, at, (crossings[at].left + 1) % 8)
   }
 }
