@@ -316,6 +316,17 @@ test "a flood of lines is slowed down, and none is dropped" {
   })
 }
 
+test "a flood of lines that aren't plain text is slowed down too" {
+  with_server(() => {
+    join(["Ann"])
+    early = write_bytes("Ann", "\u{1}\n".repeat(100), 1s).bytes().utf8_lossy()
+    expect early.count("Plain text only") < 50
+
+    wait(20s)
+    expect (early + hear("Ann")).count("Plain text only") == 100
+  })
+}
+
 test "nothing is announced while the disk is full, and a departure is completed afterward" {
   with_server(() => {
     join(["Ann", "Bob"])
