@@ -2,6 +2,7 @@
 import tasks
 import server/scenarios {
   checkpoint, close, power_loss, set_disk_fault, start, wait, send_sigterm, write_bytes,
+  write_bytes_until,
 }
 import ./villagers
 
@@ -324,6 +325,43 @@ test "a flood of lines that aren't plain text is slowed down too" {
 
     wait(20s)
     expect (early + hear("Ann")).count("Plain text only") == 100
+  })
+}
+
+// None of these is a name, or ends the visit.
+type Noise = blank | spaces | control | not_utf8 | too_long | nonsense | view | action | refused
+
+fn Noise.line(self) -> List<u8> {
+  match self {
+    :blank => copy "\n".bytes
+    :spaces => copy "  \r\n".bytes
+    :control => copy "\u{1b}[A\n".bytes
+    :not_utf8 => [0xff, '\n']
+    :too_long => concat(["x".repeat(501), "\n"])
+    :nonsense => copy "waltz about\n".bytes
+    :view => copy "who\n".bytes
+    :action => copy "say la\n".bytes
+    :refused => copy "over left\n".bytes
+  }
+}
+
+type Din = List<Noise> where it.size <= 8
+
+test "whatever its lines are, a connection gets through 30 at once and then five a second" (
+  before_name: Din,
+  after_name: Din,
+) {
+  // A name that's too long ends the connection.
+  first = before_name.filter(noise => noise is not :too_long)
+  lines = first.flat_map(noise => List.filled(10, noise.line()))
+    + [copy "Ann\n".bytes]
+    + after_name.flat_map(noise => List.filled(10, noise.line()))
+    + [copy "quit\n".bytes]
+  with_server(() => {
+    began = Clock.monotonic()
+    expect write_bytes_until("Ann", lines.join([]), 1m, reply => reply.is_closed()).is_closed()
+    due = 200ms * max(lines.size - 30, 0)
+    expect due <= Clock.monotonic() - began < due + 200ms
   })
 }
 
