@@ -43,24 +43,23 @@ pub fn handle_connection(edit connection: Connection) {
   // A connection acts only as the one visitor that it brought onto the green.
   claim arrive.calls.size <= 1
   claim before act(_, actor, _) {
-    any arrive(_, arrived) returned some(_) { arrived == actor }
+    any arrive(_, arrived, _) returned some(_) { arrived == actor }
   }
 
   visit = Visit { id: VisitId(Random.bytes(8).le64(0) else panic("there are eight bytes")) }
+  var breath = Bucket.full(pace, Clock.monotonic())
   connection.send(views.greeting)
-  var heard = arrive(edit connection, visit.id) else return
+  var heard = arrive(edit connection, visit.id, edit breath) else return
   arrival = database.state()
   welcome = views.welcome(arrival, visit.id)
   send_news(edit connection, arrival, edit heard)
   connection.send(welcome)
 
   connection.idle_timeout = forever  // A visitor may only listen. TCP keepalive drops a dead one.
-  var breath = Bucket.full(pace, Clock.monotonic())
   loop {
     send_news(edit connection, database.state(), edit heard)
-    line = read_line_or_news(edit connection, heard) else continue
+    line = read_line_or_news(edit connection, heard, edit breath) else continue
     if line.is_empty() { continue }
-    keep_pace(edit connection, edit breath)
     command = commands.parse(line) catch refusal {
       connection.send("{refusal.message()}\n")
       continue
@@ -80,7 +79,7 @@ pub fn handle_connection(edit connection: Connection) {
   }
 }
 
-// Delays a line that has come too soon.
+// Delays a line that has come too soon. Every line counts, even one that can't be used.
 fn keep_pace(edit connection: Connection, edit breath: Bucket) {
   while breath.try_take(pace, Clock.monotonic()) is :wait(delay) {
     connection.flush()
@@ -105,11 +104,12 @@ fn act(edit connection: Connection, visit: VisitId, action: Action) {
 
 // Asks for a name until one will do. Returns the number of the first news that the visitor should
 // hear, or none if they quit or couldn't be let in.
-fn arrive(edit connection: Connection, visit: VisitId) -> Int? {
+fn arrive(edit connection: Connection, visit: VisitId, edit breath: Bucket) -> Int? {
   loop {
     connection.send("What's your name?\n")
     connection.mark_idle()
     name = printable(connection.read_line(max_line_size)) else ""
+    keep_pace(edit connection, edit breath)
     if name.equals_no_case_ascii("quit") { return none }
     return database.change(rules.no_caller(), (green, tx) => {
       first_news = green.news_end()
@@ -148,7 +148,7 @@ fn send_news(edit connection: Connection, green: Green, edit heard: Int) {
 }
 
 // Returns none if there's news to send first, or if the line couldn't be used.
-fn read_line_or_news(edit connection: Connection, heard: Int) -> Text? {
+fn read_line_or_news(edit connection: Connection, heard: Int, edit breath: Bucket) -> Text? {
   news = database.watch(green => green.has_news(heard)) catch _ { fail listener.EndReason.aborted }
   connection.mark_idle()
   line = try (connection.read_line_or(
@@ -157,10 +157,12 @@ fn read_line_or_news(edit connection: Connection, heard: Int) -> Text? {
     () => news.is_due(),
   ) catch :too_long {
     connection.skip_line()
+    keep_pace(edit connection, edit breath)
     connection.send("That's too much to get out in one breath ({max_line_size} bytes at most).\n")
     return none
   })
 
+  keep_pace(edit connection, edit breath)
   text = printable(line)
   if text is none { connection.send("Plain text only, please.\n") }
   text
