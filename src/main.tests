@@ -410,6 +410,16 @@ test "someone who gives no name is told why they're let go, and may quit" {
   })
 }
 
+test "pressing Enter doesn't give a newcomer more than five minutes" {
+  with_server(() => {
+    _ = hear("shy")
+    wait(4m)
+    expect send("shy", "").ends_with("What's your name?\n")
+    wait(2m)
+    expect hear("shy").starts_with("Too shy?")
+  })
+}
+
 // Plays a day in which Ann's two secrets never fall, and returns all that was sent to anyone.
 fn day_with(secret: Str) -> Text {
   var heard = ""
