@@ -420,6 +420,44 @@ test "pressing Enter doesn't give a newcomer more than five minutes" {
   })
 }
 
+// What a newcomer might send in place of a name. The flood takes 94 seconds to get through.
+table Stalling | text: Str | times: Int {
+  silence      | ""        | 0
+  blank_line   | "\n"      | 1
+  taken_name   | "Hodge\n" | 1
+  part_of_line | "-"       | 1
+  flood        | "-\n"     | 500
+}
+
+type Dither = List<Stalling> where it.size <= 5
+
+test "whatever a newcomer sends in place of a name, they're let go after five minutes" (
+  dither: Dither,
+) {
+  with_server(() => {
+    began = Clock.monotonic()
+    _ = hear("shy")
+    for stalling in dither {
+      expect not write_bytes("shy", stalling.text.repeat(stalling.times), 1s).is_closed()
+      wait(55s)
+    }
+
+    reply = write_bytes_until("shy", "", 20m, so_far => so_far.is_closed())
+    expect reply.bytes().ends_with("Too shy? Come back when you've thought of a name.\n")
+    expect 5m <= Clock.monotonic() - began < 5m + 1s
+  })
+}
+
+test "a name that's given at the last moment is good for as long as its owner stays" {
+  with_server(() => {
+    _ = hear("Ann")
+    wait(298s)
+    join(["Ann"])
+    wait(6m)
+    expect send("Ann", "say still here").ends_with("Ann says: still here\n")
+  })
+}
+
 // Plays a day in which Ann's two secrets never fall, and returns all that was sent to anyone.
 fn day_with(secret: Str) -> Text {
   var heard = ""
