@@ -105,10 +105,10 @@ fn act(edit connection: Connection, visit: VisitId, action: Action) {
 // Asks for a name until one will do. Returns the number of the first news that the visitor should
 // hear, or none if they quit or couldn't be let in.
 fn arrive(edit connection: Connection, visit: VisitId, edit breath: Bucket) -> Int? {
+  deadline = Clock.monotonic() + time_to_give_name
   loop {
     connection.send("What's your name?\n")
-    connection.mark_idle()
-    name = printable(connection.read_line(max_line_size)) else ""
+    name = printable(read_line_by(edit connection, deadline)) else ""
     keep_pace(edit connection, edit breath)
     if name.equals_no_case_ascii("quit") { return none }
     return database.change(rules.no_caller(), (green, tx) => {
@@ -128,6 +128,14 @@ fn arrive(edit connection: Connection, visit: VisitId, edit breath: Bucket) -> I
       }
     }
   }
+}
+
+// Unlike the listener's idle timeout, the deadline isn't put off by anything that the client sends.
+fn read_line_by(edit connection: Connection, deadline: MonotonicTime) -> List<u8> {
+  connection.mark_idle()
+  time_left = deadline - Clock.monotonic()
+  if time_left <= 0s { fail listener.EndReason.idle }
+  tasks.limit_waits(time_left, () => connection.read_line(max_line_size))
 }
 
 // Logs a change that the store couldn't save, and returns what to tell the player.
