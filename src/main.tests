@@ -1,7 +1,7 @@
 // These tests run the real main on a simulated network, disk and clock.
 import tasks
 import server/scenarios {
-  checkpoint, close, power_loss, set_disk_fault, start, wait, send_sigterm, write_bytes,
+  checkpoint, close, move_clock, power_loss, set_disk_fault, start, wait, send_sigterm, write_bytes,
   write_bytes_until,
 }
 import ./villagers
@@ -293,6 +293,16 @@ test "a player who dozes off loses their ribbon, and one who keeps talking doesn
     expect heard.contains("I like turnips")
     expect not heard.contains("Bob has dozed")
     expect send("Ann", "take").ends_with("Ann takes the amber ribbon (A) from Agnes.\n")
+  })
+}
+
+test "setting the machine's clock forward doesn't spill a fresh secret" {
+  with_server(() => {
+    join(["Ann"])
+    _ = play("Ann", ["take A", "tuck I like turnips"])
+    move_clock(1h)
+    wait(1m)
+    expect not hear("Ann").contains("turnips")
   })
 }
 
