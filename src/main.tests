@@ -306,6 +306,25 @@ test "setting the machine's clock forward doesn't spill a fresh secret" {
   })
 }
 
+type ClockShift = Int where -2_000 <= it <= 2_000  // in minutes
+
+test "a player dozes off after ten idle minutes, however the machine's clock is set meanwhile" (
+  before_acting: ClockShift,
+  after_acting: ClockShift,
+) {
+  with_server(() => {
+    join(["Ann"])
+    move_clock(1m * before_acting)
+    _ = play("Ann", ["take A", "tuck I like turnips"])
+    move_clock(1m * after_acting)
+    wait(595s)
+    expect not hear("Ann").contains("dozed")
+
+    wait(50s)  // The villagers look every 45 seconds.
+    expect hear("Ann").contains("Ann has dozed off.")
+  })
+}
+
 test "the villagers chatter when the green is quiet" {
   with_server(() => {
     join(["Ann"])
