@@ -23,7 +23,7 @@ pub fn open_green(edit green: Green) {
   for place in 0..ring.ribbon_count { lift_thumb(edit green, place) }
 }
 
-pub fn arrive(edit green: Green, visit: VisitId, name: Str, now: Moment) fails Refusal {
+pub fn arrive(edit green: Green, visit: VisitId, name: Str, now: MonotonicTime) fails Refusal {
   claim if succeeds {
     green.visitors.row(visit)?.name == name and names.is_unmistakable(name)
   }
@@ -46,12 +46,12 @@ pub fn leave(edit green: Green, visit: VisitId) {
   green.remove_visitor(visit)
 }
 
-spec fn after_dozing(visitor: Visitor, now: Moment) -> Visitor {
+spec fn after_dozing(visitor: Visitor, now: MonotonicTime) -> Visitor {
   if now - visitor.last_action >= 10m { Visitor { ..visitor, ribbon: none } } else { visitor }
 }
 
 // Otherwise two neighbors who had walked away from their screens could pin a note for good.
-pub fn relieve_dozers(edit green: Green, now: Moment) {
+pub fn relieve_dozers(edit green: Green, now: MonotonicTime) {
   claim green.is_as_sound_as(old green)
 
   // Those who have been idle for ten minutes lose their ribbons, and nobody else does.
@@ -80,7 +80,8 @@ pub fn relieve_dozers(edit green: Green, now: Moment) {
 
 spec fn begins_with_name(line: [u8], name: [u8]) -> Bool { (name + [' ']).is_prefix_of(line) }
 
-pub fn perform(edit green: Green, visit: VisitId, action: Action, now: Moment) fails Refusal {
+pub fn perform(edit green: Green, visit: VisitId, action: Action, now: MonotonicTime)
+    fails Refusal {
   // A player changes nobody else's name or ribbon, and keeps their own name.
   claim if succeeds { green.visitors.differs_only_at(old green.visitors, visit) }
   claim if succeeds {
@@ -156,7 +157,8 @@ pub fn perform(edit green: Green, visit: VisitId, action: Action, now: Moment) f
 type Turn { ribbon: Ribbon, move: Move, helpers: List<Text> }
 
 // Does all of an action but its step, and returns that if it has one.
-fn begin(edit green: Green, visit: VisitId, action: Action, now: Moment) -> Turn? fails Refusal {
+fn begin(edit green: Green, visit: VisitId, action: Action, now: MonotonicTime) -> Turn?
+    fails Refusal {
   green.mark_active(visit, now)
   name = green.visitor(visit).name
   match action {

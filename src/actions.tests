@@ -16,6 +16,8 @@ type Deed =
 
 type Deeds = List<(Player, Deed)> where it.size <= 40
 
+const dawn = MonotonicTime.distant_past()
+
 fn visit_of(player: Player) -> VisitId { VisitId(u64(Int(player))) }
 
 fn attempt(edit green: Green, player: Player, deed: Deed, secret: Str) fails Refusal {
@@ -27,28 +29,26 @@ fn attempt(edit green: Green, player: Player, deed: Deed, secret: Str) fails Ref
     :ask(near, pass, side) => :ask(Ribbon.all[near].name, Move { pass, neighbor: :on(side) })
     :doze_off => {
       for other in Player.all.filter(each => each != player) {
-        green.mark_active(visit_of(other), Moment.epoch() + 1m)
+        green.mark_active(visit_of(other), dawn + 1m)
       }
 
-      green.mark_active(visit_of(player), Moment.epoch())
-      return relieve_dozers(edit green, Moment.epoch() + 10m)
+      green.mark_active(visit_of(player), dawn)
+      return relieve_dozers(edit green, dawn + 10m)
     }
     :rejoin => {
       leave(edit green, visit_of(player))
-      return arrive(edit green, visit_of(player), player.name, Moment.epoch())
+      return arrive(edit green, visit_of(player), player.name, dawn)
     }
   }
 
-  perform(edit green, visit_of(player), action, Moment.epoch())
+  perform(edit green, visit_of(player), action, dawn)
 }
 
 test "whatever players do, each secret is either unseen on the pole or was read aloud once" (
   deeds: Deeds,
 ) {
   var green = Green.new(), tucked = List<Text>()
-  for player in Player.all {
-    arrive(edit green, visit_of(player), player.name, Moment.epoch())
-  }
+  for player in Player.all { arrive(edit green, visit_of(player), player.name, dawn) }
 
   for turn, (player, deed) in deeds {
     var draft = copy green
@@ -117,8 +117,8 @@ test "two greens whose unread secrets differ can't be told apart, whatever playe
 ) {
   var first = Green.new(), second = Green.new(), tucked = 0
   for player in Player.all {
-    arrive(edit first, visit_of(player), player.name, Moment.epoch())
-    arrive(edit second, visit_of(player), player.name, Moment.epoch())
+    arrive(edit first, visit_of(player), player.name, dawn)
+    arrive(edit second, visit_of(player), player.name, dawn)
   }
 
   opening: List<(Player, Deed)> = [(:ann, :take_ribbon(0)), (:ann, :tuck), (:bob, :take_ribbon(1))]

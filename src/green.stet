@@ -15,7 +15,8 @@ const max_news = 1_000  // A listener who falls further behind than this misses 
 // One connection's stay on the green.
 pub type VisitId = distinct u64
 
-pub data Visitor { name: Text, last_action: Moment, ribbon: Ribbon? = none }
+// `last_action` isn't a date, so that setting the machine's clock makes nobody doze off.
+pub data Visitor { name: Text, last_action: MonotonicTime, ribbon: Ribbon? = none }
 
 pub type Green {
   pub braid: Braid = Braid.new(),
@@ -57,12 +58,12 @@ pub fn Green.visitor_named(self, name: Str) -> Visitor? {
   @visitors.all().values().first_where(visitor => names.same(visitor.name, name))
 }
 
-pub fn Green.add_visitor(edit self, visit: VisitId, name: Str, now: Moment) fails Refusal {
+pub fn Green.add_visitor(edit self, visit: VisitId, name: Str, now: MonotonicTime) fails Refusal {
   if @visitor_named(name) is not none { fail Refusal.name_taken }
   @visitors.insert(visit, Visitor { name, last_action: now })
 }
 
-pub fn Green.mark_active(edit self, visit: VisitId, now: Moment) {
+pub fn Green.mark_active(edit self, visit: VisitId, now: MonotonicTime) {
   @visitors.put(visit, Visitor { ..@visitor(visit), last_action: now })
 }
 

@@ -11,7 +11,7 @@ test "the villagers leave the braid alone if it has a note, a watcher or no room
   var green = Green.new()
   match each("note", "watcher", "no room") {
     "note" => make_if_due(edit green)
-    "watcher" => green.add_visitor(VisitId(1), "Ann", Moment.epoch())
+    "watcher" => green.add_visitor(VisitId(1), "Ann", Clock.monotonic())
     else => for _ in 0..991 {
       _ = green.braid.dance(Step { from: 0, pass: :over, toward: :right })
     }

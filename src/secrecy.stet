@@ -10,7 +10,7 @@ pub fn tucks_agree(
   visit: VisitId,
   words: Text,
   other_words: Text,
-  now: Moment,
+  now: MonotonicTime,
 ) -> ProofOnly<Bool> fails nothing {
   proved require identical(a, b)
   claim result
@@ -43,7 +43,7 @@ pub fn actions_agree(
   note: NoteId,
   visit: VisitId,
   action: Action,
-  now: Moment,
+  now: MonotonicTime,
 ) -> ProofOnly<Bool> fails nothing {
   proved require a.differs_only_in_words(b, note)
   claim result
@@ -74,7 +74,7 @@ pub fn arrivals_agree(
   note: NoteId,
   visit: VisitId,
   name: Str,
-  now: Moment,
+  now: MonotonicTime,
 ) -> ProofOnly<Bool> fails nothing {
   proved require a.differs_only_in_words(b, note)
   claim result
@@ -120,7 +120,7 @@ fn begin_in_both(
   note: NoteId,
   visit: VisitId,
   action: Action,
-  now: Moment,
+  now: MonotonicTime,
 ) -> (Ending<Turn?>, Ending<Turn?>) {
   proved require a.differs_only_in_words(b, note)
   claim result.0 == result.1

@@ -93,7 +93,7 @@ fn act(edit connection: Connection, visit: VisitId, action: Action) {
 
   database.change(
     rules.no_caller(),
-    (green, tx) => actions.perform(edit green, visit, action, tx.now),
+    (green, _) => actions.perform(edit green, visit, action, Clock.monotonic()),
   ) catch e {
     match e {
       Refusal(refusal) => connection.send("{refusal.message()}\n")
@@ -111,9 +111,9 @@ fn arrive(edit connection: Connection, visit: VisitId, edit breath: Bucket) -> I
     name = printable(read_line_by(edit connection, deadline)) else ""
     keep_pace(edit connection, edit breath)
     if name.equals_no_case_ascii("quit") { return none }
-    return database.change(rules.no_caller(), (green, tx) => {
+    return database.change(rules.no_caller(), (green, _) => {
       first_news = green.news_end()
-      actions.arrive(edit green, visit, name, tx.now)
+      actions.arrive(edit green, visit, name, Clock.monotonic())
       first_news
     }) catch e {
       match e {

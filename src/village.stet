@@ -22,8 +22,8 @@ pub fn run(has_rumors: Bool) {
     if tasks.sleep(tick) is not :woke { return }
 
     remark = villagers.chatter[Random.below(villagers.chatter.size)]
-    database.change(rules.no_caller(), (green, tx) => {
-      actions.relieve_dozers(edit green, tx.now)
+    database.change(rules.no_caller(), (green, _) => {
+      actions.relieve_dozers(edit green, Clock.monotonic())
       if has_rumors { mischief.make_if_due(edit green) }
 
       // The villagers only fill a silence.
