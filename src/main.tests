@@ -164,6 +164,14 @@ test "everyone sees the same braid, with the dancers named below it" {
   })
 }
 
+test "a player with a long name isn't shown as a villager" {
+  with_server(() => {
+    join(["Barnaby2", "Bob"])
+    _ = send("Barnaby2", "take D") + hear("Bob")
+    expect send("Bob", "look").words().list().count(word => word == "Barnaby") == 1
+  })
+}
+
 // Sends each line, and returns all that the player heard.
 fn play(player: Str, lines: [Str]) -> Text { lines.map(line => send(player, line)).join("") }
 
