@@ -38,7 +38,6 @@
 - A name is 2 to 16 ASCII letters or digits, beginning with a letter, and is unique among those
   present whatever its case. Villagers' names, colors and a few of the game's words are reserved. A
   newcomer has five minutes to give one.
-- Below the picture, a name is cut to seven letters, so Barnaby2 looks like Barnaby. `who` has it whole.
 - A line is at most 500 bytes of UTF-8, with no control characters. After a burst of 30, a
   connection's lines are slowed to five a second, whatever is in them.
 - The green holds 256 connections. One that falls 1,000 announcements behind is told that it missed some.

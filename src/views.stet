@@ -118,15 +118,18 @@ fn look(green: Green, visit: VisitId, page: Int) -> Text {
   "{lines.join("\n")}\n"
 }
 
-// Names each dancer below their ribbon. The names take turns on two lines, and a long one is cut
-// short, so that each begins in its ribbon's column.
+// Names each dancer below their ribbon. The names take turns on two lines, and one drops lower if
+// a long name is in its way, so that each is whole and begins in its ribbon's column.
 fn dancers(green: Green, visit: VisitId) -> List<Text> {
   var lines: List<Text> = ["", ""]
   for place in 0..ribbon_count {
     ribbon = green.braid.ribbon_at(place)
     name: Text = if green.visitor(visit).ribbon == ribbon { "YOU" } else { green.holder(ribbon) }
-    edit line = lines[place % 2]
-    line = line.pad_end(picture.column_of(place)) + name.first_bytes(7)
+    column = picture.column_of(place)
+    var row = place % 2
+    while row < lines.size and lines[row].size >= column { row += 1 }
+    if row == lines.size { lines.push("") }
+    lines[row] = lines[row].pad_end(column) + name
   }
 
   lines
