@@ -29,6 +29,7 @@ pub fn arrive(edit green: Green, visit: VisitId, name: Str, now: MonotonicTime) 
   }
 
   claim if succeeds { green.is_as_sound_as(old green) }
+  claim identical(green.braid, old green.braid) and identical(green.secrets, old green.secrets)
 
   names.check(name)
   green.add_visitor(visit, name, now)
@@ -148,6 +149,16 @@ pub fn perform(edit green: Green, visit: VisitId, action: Action, now: Monotonic
   claim if succeeds { green.is_as_sound_as(old green) }
   claim if succeeds and action is :drop_ribbon {
     green.visitors.row(visit)?.ribbon is none and green.only_lost_abandoned_notes(old green)
+  }
+
+  // Any other action makes a note fall only by a step that undoes the crossing on top of it.
+  claim every note: NoteId {
+    if succeeds
+        and action is not :drop_ribbon
+        and (old green).secrets.is_hidden(note)
+        and not green.secrets.is_hidden(note) {
+      any Braid.dance(_, _) returned :undone(fallen, _) { fallen.has(note) }
+    }
   }
 
   if begin(edit green, visit, action, now) is some(turn) { dance(edit green, turn) }
@@ -272,10 +283,11 @@ fn ask(edit green: Green, asker: Text, ribbon: Ribbon, move: Move) -> Turn? fail
 }
 
 fn dance(edit green: Green, turn: Turn) fails Refusal {
-  // Each note that falls is read to the green.
+  // A note falls only if the step freed it, and is then read to the green.
   claim every note: NoteId {
     if succeeds and (old green).secrets.is_hidden(note) and not green.secrets.is_hidden(note) {
       flutter_down(note: note) called
+        and any Braid.dance(_, _) returned :undone(fallen, _) { fallen.has(note) }
     }
   }
 

@@ -19,6 +19,9 @@ import ./village
 // A secret is only taken off the pole by the function that reads it to the green.
 claim never uses secrets.Secrets.read_aloud except [actions.flutter_down]
 
+// Every thumb is lifted at once only when the green opens.
+claim never uses actions.open_green except [village.open]
+
 // Ribbons move only for a connection's own action, or for the villagers' mischief.
 claim never uses braid.Braid.dance except [actions.perform, mischief.make_if_due]
 claim never uses actions.perform except [talk.act]
