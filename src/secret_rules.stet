@@ -21,6 +21,12 @@ pub spec fn Secrets.follows(self, before: Secrets) -> Bool {
   }
 }
 
+// Whether a reading begins with this secret's author, and has its words.
+spec fn Secret.is_told_by(self, reading: Str) -> Bool {
+  ("*** ".bytes + @author.bytes + "'s note #".bytes).is_prefix_of(reading.bytes)
+    and reading.contains(@words)
+}
+
 spec data Thanks { names: List<Text>, has_more: Bool }
 
 spec fn Secret.thanks(self) -> Thanks { Thanks { names: @helpers, has_more: @has_more_helpers } }

@@ -95,7 +95,7 @@ pub fn Secrets.read_aloud(edit self, note: NoteId) -> Text {
   claim @follows(old self)
   claim (old self).is_hidden(note) and not @is_hidden(note)
   claim @hidden.differs_only_at(old @hidden, note)
-  claim (old @hidden).row(note) is some(secret) and result.contains(secret.words)
+  claim (old @hidden).row(note) is some(secret) and secret.is_told_by(result)
 
   reading = @secret(note).reading(note)
   @hidden.remove(note)
@@ -106,7 +106,7 @@ pub fn Secrets.read_aloud(edit self, note: NoteId) -> Text {
 }
 
 fn Secret.reading(self, note: NoteId) -> Text {
-  claim result.contains(@words)
+  claim @is_told_by(result)
 
   var helpers = copy @helpers
   if @has_more_helpers { helpers.push("many others") }
