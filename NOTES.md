@@ -8,6 +8,21 @@
   ribbon next crosses another. If they let go of the ribbon first, or leave, the note falls.
 - **What if there are more players than ribbons?** Decided: there are eight ribbons. Everyone else
   can watch, talk and coax the villagers until one comes free.
+- **Should a fresh note be safe until its author dances?** Built: no. Anyone can bury it and free it
+  in two steps, by asking a villager beside the author to pass and come back. The alternative is to
+  refuse steps across another player's thumb, which would let one player block the ribbons.
+- **Should players be able to guard a note for good?** Built: yes. Two neighbors who keep talking
+  never doze off, and nobody else can undo a crossing of their two ribbons. One player can also keep
+  tucking: a thumb in the way adds two steps that the count in `notes` leaves out. The alternatives
+  are a limit on how long a ribbon is held, and a mention of thumbs in the count.
+- **Should a name be kept for its owner?** Built: no, there are no accounts. Once Ann leaves, anyone
+  can be Ann, and tuck a note that's read out as hers.
+- **Should limits be by address?** Built: they're by connection, so that a household can play
+  together. A script that keeps reconnecting gets a new burst each time, and can say over 20,000
+  lines a second. One machine on the server's own network can also take all 256 places.
+- **Should the server wrap long lines?** Built: no. So a player can pad what they say until, on a
+  terminal whose width they've guessed, its second row looks like "Bob says: …". The alternative is
+  to wrap and indent at a fixed width.
 
 ## What must always hold
 1. A note falls exactly when nothing pins it: never while a crossing lies on it, and at once when
@@ -37,7 +52,9 @@
   allowed are those that undo one or bury a note that's already tucked.
 - A name is 2 to 16 ASCII letters or digits, beginning with a letter, and is unique among those
   present whatever its case. Villagers' names, colors and a few of the game's words are reserved. A
-  newcomer has five minutes to give one.
+  newcomer has five minutes from connecting to give one.
+- A command may be in any case, but for the optional words of `take the gold ribbon` and
+  `ask Hodge to go over left`, which have to be in lower case.
 - A line is at most 500 bytes of UTF-8, with no control characters. After a burst of 30, a
   connection's lines are slowed to five a second, whatever is in them.
 - The green holds 256 connections. One that falls 1,000 announcements behind is told that it missed some.
