@@ -21,7 +21,10 @@ fn hear(player: Str) -> Text { write_bytes(player, "", 1s).bytes().utf8_lossy() 
 // Each player's connection has their name. This also skips what they've been sent so far.
 fn join(players: [Str]) {
   for player in players {
-    expect send(player, player).contains("{player} strolls onto the green.")
+    // There's a pause after the greeting, if an earlier change is still being saved.
+    arrival = "{player} strolls onto the green."
+    reply = write_bytes_until(player, "{player}\n", 5s, so_far => so_far.bytes().contains(arrival))
+    expect reply.bytes().contains(arrival)
   }
 
   for player in players { _ = hear(player) }
@@ -129,7 +132,10 @@ test "when nine players reach for eight ribbons at once, each ribbon goes to one
     players = List.filled_by(9, i => "P{i}")
     join(players.map(player => player[..]))
     replies = simulate(only: [], () => tasks.map(players, player => send(player, "take")))
-    expect replies.count(reply => reply.contains("Players have all eight ribbons.")) == 1
+
+    // `send` returns at the first pause, which may follow news of another player's `take`.
+    heard = replies.join("") + players.map(player => hear(player)).join("")
+    expect heard.count("Players have all eight ribbons.") == 1
     expect not send("P0", "who").contains("a villager")
   })
 }
