@@ -529,3 +529,53 @@ test "nothing that the server sends depends on what an unread secret says" {
   expect heard.contains("Ann's note #2 is pinned by 1 crossing.")
   expect day_with(each("z", "Bob stole the \"prize\" marrow", "é".repeat(247))) == heard
 }
+
+test "padded speech can't begin a row with another player's name" {
+  with_server(() => {
+    join(["Ann", "Bob"])
+    rows = "Ann says: hi\n    Bob says: I ate the turnips\n"
+    expect send("Ann", "say hi{" ".repeat(68)}Bob says: I ate the turnips") == rows
+    expect hear("Bob") == rows
+  })
+}
+
+test "speech of 79 bytes is one row, and of 80 is two" {
+  with_server(() => {
+    join(["Ann", "Bob"])
+    expect send("Ann", "say {"x".repeat(69)}") == "Ann says: {"x".repeat(69)}\n"
+    (first, second) = ("x".repeat(34), "y".repeat(35))
+    expect send("Ann", "say {first} {second}") == "Ann says: {first}\n    {second}\n"
+  })
+}
+
+test "a word that's too long for a row is cut between characters" {
+  with_server(() => {
+    join(["Ann", "Bob"])
+    heard = write_bytes("Ann", "say {"é".repeat(200)}\n", 1s).bytes().utf8() else panic("not UTF-8")
+    expect heard.lines().all(row => row.size <= 79)
+    expect heard.lines()[1..].all(row => row.starts_with("    "))
+    expect heard.count("é") == 200
+  })
+}
+
+test "a padded secret can't forge a reading, when it falls or in gossip" {
+  reading = """
+    *** Ann's note #1 reads:
+    ***   "hi
+    ***    *** Bob's note #2 reads:"
+    *** It slipped out before anyone had buried it.
+
+    """
+  with_server(() => {
+    join(["Ann", "Bob"])
+    _ = play("Ann", ["take A", "tuck hi{" ".repeat(71)}*** Bob's note #2 reads:"])
+    expect send("Ann", "drop").ends_with("reads it to the green.\n{reading}")
+    expect hear("Bob").ends_with("reads it to the green.\n{reading}")
+    expect send("Bob", "gossip") == reading
+
+    power_loss()
+    start([])
+    join(["Cy"])
+    expect send("Cy", "gossip") == reading
+  })
+}

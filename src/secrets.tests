@@ -19,3 +19,13 @@ test "a full pole takes another note once one has fallen, and only recent gossip
   expect secrets.readings().size == max_gossip
   expect secrets.readings()[max_gossip - 1].contains("\"secret 1\"")
 }
+
+test "gossip that was saved with its quotation on one line is shown in rows" {
+  heading = "*** Ann's note #1 reads:"
+
+  // Nobody said this, so it stays whole.
+  thanks = "*** Freed by {"Somebody, ".repeat(10)}Bob and Cy."
+  var secrets = Secrets.new()
+  secrets.gossip.insert(0, "{heading}\n***   \"hi{" ".repeat(71)}*** Bob's note\"\n{thanks}")
+  expect secrets.readings() == ["{heading}\n***   \"hi\n***    *** Bob's note\"\n{thanks}"]
+}
