@@ -4,6 +4,7 @@ import server/scenarios {
   checkpoint, close, move_clock, power_loss, set_disk_fault, start, wait, send_sigterm, write_bytes,
   write_bytes_until,
 }
+import ./phrases { Phrase }
 import ./villagers
 
 with scenarios
@@ -577,5 +578,32 @@ test "a padded secret can't forge a reading, when it falls or in gossip" {
     start([])
     join(["Cy"])
     expect send("Cy", "gossip") == reading
+  })
+}
+
+type NameSize = Int where 2 <= it <= 16
+type TerminalWidth = Int where 80 <= it <= 200
+
+test "whatever is said or tucked comes in rows, and no row on a terminal begins with it" (
+  phrase: Phrase,
+  name_size: NameSize,
+  width: TerminalWidth,
+) {
+  (name, words) = ("N".repeat(name_size), phrases.typed(phrase))
+  with_server(() => {
+    join([name, "Bob"])
+    speech = phrases.model_rows("{name} says: {words}", "    ")
+    quotation = phrases.model_rows("***   \"{words}\"", "***    ")
+    _ = play(name, ["say {words}", "take A", "tuck {words}", "over right", "over left"])
+    heard = hear("Bob") + play("Bob", ["gossip", "notes", "look", "who"])
+
+    for row in phrases.on_terminal(heard, width) {
+      expect not phrases.letters.any(letter => row.starts_with(letter))
+    }
+
+    // The words are heard just three times: as speech, as the note falls, and in gossip.
+    for letter in phrases.letters { expect heard.count(letter) == 3 * words.count(letter) }
+    expect heard.starts_with("{speech}\n")
+    expect heard.count("*** {name}'s note #1 reads:\n{quotation}\n*** Freed by {name}.\n") == 2
   })
 }
