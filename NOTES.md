@@ -20,9 +20,6 @@
 - **Should limits be by address?** Built: they're by connection, so that a household can play
   together. A script that keeps reconnecting gets a new burst each time, and can say over 20,000
   lines a second. One machine on the server's own network can also take all 256 places.
-- **Should the server wrap long lines?** Built: no. So a player can pad what they say until, on a
-  terminal whose width they've guessed, its second row looks like "Bob says: …". The alternative is
-  to wrap and indent at a fixed width.
 
 ## What must always hold
 1. A note falls exactly when nothing pins it: never while a crossing lies on it, and at once when
@@ -33,6 +30,8 @@
 5. Everyone sees the same braid, and the picture and the counts in `notes` show the real one.
 6. The braid and its notes outlast every visit, and a step that was announced survives a crash.
 7. Nobody can dance or speak as someone else.
+8. On a terminal of 80 columns or more, no row begins with words that a player said or tucked.
+9. Wrapping loses, adds and reorders none of a player's characters, apart from the spaces at a break.
 
 ## Other rules
 - A step needs no consent from the neighbor who is passed.
@@ -57,4 +56,11 @@
   `ask Hodge to go over left`, which have to be in lower case.
 - A line is at most 500 bytes of UTF-8, with no control characters. After a burst of 30, a
   connection's lines are slowed to five a second, whatever is in them.
+- Speech and the quoted line of a reading are sent in rows of 79 bytes at most, with nothing else
+  between them. So is gossip that was saved unwrapped. No other line is wrapped.
+- Each row takes as many whole words as fit, and the spaces at a break are left out. Only ASCII
+  spaces part words, and a reading's quotation marks count as part of its first and last words.
+- A word that's too long for a row of its own begins where it stands, and is cut between characters
+  (code points) at the end of each row.
+- Later rows of speech begin with four spaces, and those of a reading with `***` and four spaces.
 - The green holds 256 connections. One that falls 1,000 announcements behind is told that it missed some.

@@ -10,6 +10,7 @@ import ./ring { Place, Ribbon, Side, Step }
 import ./secrets { Secrets }
 import ./views
 import ./villagers
+import ./wrapping
 
 const time_to_doze_off = 10m
 
@@ -104,7 +105,7 @@ pub fn perform(edit green: Green, visit: VisitId, action: Action, now: Monotonic
   claim if action is :say(words) and (old green).visitors.row(visit) is some(speaker) {
     succeeds
       and Green.announce.calls.size == 1
-      and Green.announce(line: "{speaker.name} says: {words}") called
+      and Green.announce(line: wrapping.speech(speaker.name, words)) called
   }
 
   // Each announcement begins with the player's own name, a villager's, or the fiddler's stars.
@@ -173,7 +174,7 @@ fn begin(edit green: Green, visit: VisitId, action: Action, now: MonotonicTime) 
   green.mark_active(visit, now)
   name = green.visitor(visit).name
   match action {
-    :say(words) => green.announce("{name} says: {words}")
+    :say(words) => green.announce(wrapping.speech(name, words))
     :take_ribbon(wanted) => take_ribbon(edit green, visit, wanted)
     :drop_ribbon => let_go(edit green, visit, green.ribbon_of(visit))
     :dance(move) => return Turn { ribbon: green.ribbon_of(visit), move, helpers: [name] }

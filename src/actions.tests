@@ -105,7 +105,8 @@ fn reworded(seen: Text, green: Green, tucked: Int) -> Text {
   var text = copy seen
   for number in 1..=tucked {
     if not green.braid.notes().has(NoteId(number)) {
-      text = text.replace(first_wording(number), second_wording)
+      text =
+        text.replace(wrapping.quotation(first_wording(number)), wrapping.quotation(second_wording))
     }
   }
 

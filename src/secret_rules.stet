@@ -21,10 +21,10 @@ pub spec fn Secrets.follows(self, before: Secrets) -> Bool {
   }
 }
 
-// Whether a reading begins with this secret's author, and has its words.
+// Whether a reading begins with this secret's author, and quotes its words.
 spec fn Secret.is_told_by(self, reading: Str) -> Bool {
   ("*** ".bytes + @author.bytes + "'s note #".bytes).is_prefix_of(reading.bytes)
-    and reading.contains(@words)
+    and reading.contains(wrapping.quotation(@words))
 }
 
 spec data Thanks { names: List<Text>, has_more: Bool }

@@ -5,6 +5,7 @@ import server/store
 import ./braid { NoteId }
 import ./names
 import ./refusal { Refusal }
+import ./wrapping
 
 pub const max_hidden = 200
 const max_helpers = 100  // Those who helped longest ago are thanked as "many others".
@@ -116,7 +117,10 @@ fn Secret.reading(self, note: NoteId) -> Text {
     "Freed by {names.in_words(helpers)}."
   }
 
-  "*** {@title(note)} reads:\n***   \"{@words}\"\n*** {thanks}"
+  "*** {@title(note)} reads:\n{wrapping.quotation(@words)}\n*** {thanks}"
 }
 
-pub fn Secrets.readings(self) -> List<Text> { @gossip.all().values() }
+// An older server saved its readings unwrapped.
+pub fn Secrets.readings(self) -> List<Text> {
+  @gossip.all().values().map(reading => wrapping.saved_reading(reading))
+}

@@ -41,6 +41,12 @@ def secret(number):
     return f"secret {number} ".ljust(495, "x")
 
 
+def quotation(number):
+    """The secret's last word is too long for any row, so it fills each of them."""
+    line = f'***   "{secret(number)}"'
+    return "\n***    ".join([line[:79]] + [line[at : at + 72] for at in range(79, len(line), 72)])
+
+
 server = start()
 try:
     # Amber goes round and round the pole, so each crossing pins every note before it.
@@ -66,7 +72,7 @@ try:
                     pass
 
         heard = Player().play(["ask A over left"] * 5)
-        assert heard.count("flutters down") == 1 and secret(number) in heard, heard
+        assert heard.count("flutters down") == 1 and quotation(number) in heard, heard
 
     heard = Player().play(["look", "notes", "gossip"])
     assert "The pole has no secrets" in heard and "and many others" in heard, heard
@@ -74,7 +80,7 @@ try:
 
     for watcher in crowd:
         heard = watcher.play([])
-        assert all(heard.count(secret(number)) == 1 for number in range(5)), heard
+        assert all(heard.count(quotation(number)) == 1 for number in range(5)), heard
 
     server.terminate()
     assert server.wait(10) == 0
