@@ -607,3 +607,31 @@ test "whatever is said or tucked comes in rows, and no row on a terminal begins 
     expect heard.count("*** {name}'s note #1 reads:\n{quotation}\n*** Freed by {name}.\n") == 2
   })
 }
+
+test "a remark that begins with `drop` or `quit` doesn't spill the secret under a thumb" {
+  with_server(() => {
+    join(["Ann", "Bob"])
+    _ = play("Ann", ["take A", "tuck I like turnips"]) + hear("Bob")
+    expect send("Ann", "drop it, Bob!") == "Try it like this: drop\n"
+    expect send("Ann", "drop gold") == "Try it like this: drop\n"
+    expect send("Ann", "quit teasing me") == "Try it like this: quit\n"
+    expect hear("Bob") == ""
+    expect send("Bob", "notes") == "Ann's note #1 is pinned by only a thumb.\n"
+
+    heard = send("Ann", "Drop The Amber Ribbon")
+    expect heard.starts_with("Agnes takes the amber ribbon back from Ann.\n")
+    expect heard.contains("I like turnips")
+    expect write_bytes("Ann", "QUIT\n", 1s).is_closed()
+  })
+}
+
+test "someone with no ribbon is told so only if their `drop` is well formed" {
+  with_server(() => {
+    join(["Ann"])
+    for line in ["drop", "drop ribbon", "drop the gold ribbon"] {
+      expect send("Ann", line) == "You have no ribbon. Type `take` to get one.\n"
+    }
+
+    expect send("Ann", "drop it, Bob!") == "Try it like this: drop\n"
+  })
+}
