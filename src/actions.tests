@@ -130,3 +130,69 @@ test "two greens whose unread secrets differ can't be told apart, whatever playe
     expect reworded(all_seen(first), first, tucked) == all_seen(second)
   }
 }
+
+// Whether a line does away with the note under Ann's thumb.
+fn spills(held: Ribbon, line: Str) -> Bool {
+  var green = Green.new()
+  ann = visit_of(:ann)
+  {
+    arrive(edit green, ann, "Ann", dawn)
+    perform(edit green, ann, :take_ribbon(held), dawn)
+    perform(edit green, ann, :tuck("turnips"), dawn)
+  } catch _ {
+    panic("the green is empty")
+  }
+
+  {
+    match commands.parse(line) {
+      :view(_) => {}
+      :act(action) => perform(edit green, ann, action, dawn)
+      :quit => leave(edit green, ann)
+    }
+  } catch _ {
+    return false
+  }
+
+  green.secrets.notes().is_empty()
+}
+
+// Whether the words after `drop` can only mean the ribbon that's held.
+fn means(held: Ribbon, words: [Text]) -> Bool {
+  match words.filter(word => word != "the" and word != "ribbon") {
+    [] => true
+    ["a"] => words.last() == "ribbon" or held is :amber
+    [color] => color == held.name
+    else => false
+  }
+}
+
+test "no line spills a note under a thumb but a bare `quit`, or a `drop` of that ribbon" {
+  held = each(Ribbon.amber, :gold)
+  verb = each(
+    "drop",
+    "quit",
+    "help",
+    "who",
+    "look",
+    "notes",
+    "gossip",
+    "say",
+    "take",
+    "tuck",
+    "over",
+    "under",
+    "ask",
+  )
+
+  vocabulary: List<Text> = ["", "the", "ribbon", "a", "amber", "gold", "it", "left"]
+  for first in vocabulary {
+    for second in vocabulary {
+      for third in vocabulary {
+        words = [first, second, third].filter(word => not word.is_empty())
+        line = "{verb} {words.join(" ")}"
+        is_meant = (verb == "quit" and words.is_empty()) or (verb == "drop" and means(held, words))
+        expect (line, spills(held, line)) == (line, is_meant)
+      }
+    }
+  }
+}

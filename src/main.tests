@@ -635,3 +635,19 @@ test "someone with no ribbon is told so only if their `drop` is well formed" {
     expect send("Ann", "drop it, Bob!") == "Try it like this: drop\n"
   })
 }
+
+test "a refused line changes nothing, not even when its player dozes off" {
+  line = each("drop it", "drop gold", "quit it", "take", "tuck more", "over Edith", "waltz")
+  with_server(() => {
+    join(["Ann", "Bob"])
+    _ = play("Ann", ["take A", "tuck I like turnips"])
+    wait(9m)
+    _ = hear("Ann") + send("Bob", "say Ann?") + hear("Ann")
+    seen = play("Bob", ["who", "look", "notes", "gossip"])
+    expect send("Ann", line).lines().size == 1
+    expect play("Bob", ["who", "look", "notes", "gossip"]) == seen
+
+    wait(2m)
+    expect hear("Bob").contains("Ann has dozed off.")
+  })
+}
