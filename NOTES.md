@@ -32,6 +32,7 @@
 7. Nobody can dance or speak as someone else.
 8. On a terminal of 80 columns or more, no row begins with words that a player said or tucked.
 9. Wrapping loses, adds and reorders none of a player's characters, apart from the spaces at a break.
+10. A refused line changes nothing, and drops no note.
 
 ## Other rules
 - A step needs no consent from the neighbor who is passed.
@@ -54,6 +55,9 @@
   newcomer has five minutes from connecting to give one.
 - A command may be in any case, but for the optional words of `take the gold ribbon` and
   `ask Hodge to go over left`, which have to be in lower case.
+- `quit` takes no other words. `drop` takes none, or words that `take` would accept, so long as they
+  don't name a ribbon other than the player's own. Anything else gets `Try it like this: quit` or
+  `Try it like this: drop`. A well-formed `drop` from someone with no ribbon is told that they have none.
 - A line is at most 500 bytes of UTF-8, with no control characters. After a burst of 30, a
   connection's lines are slowed to five a second, whatever is in them.
 - Speech and the quoted line of a reading are sent in rows of 79 bytes at most, with nothing else

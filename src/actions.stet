@@ -148,14 +148,14 @@ pub fn perform(edit green: Green, visit: VisitId, action: Action, now: Monotonic
   }
 
   claim if succeeds { green.is_as_sound_as(old green) }
-  claim if succeeds and action is :drop_ribbon {
+  claim if succeeds and action is :drop_ribbon(_) {
     green.visitors.row(visit)?.ribbon is none and green.only_lost_abandoned_notes(old green)
   }
 
   // Any other action makes a note fall only by a step that undoes the crossing on top of it.
   claim every note: NoteId {
     if succeeds
-        and action is not :drop_ribbon
+        and action is not :drop_ribbon(_)
         and (old green).secrets.is_hidden(note)
         and not green.secrets.is_hidden(note) {
       any Braid.dance(_, _) returned :undone(fallen, _) { fallen.has(note) }
@@ -176,7 +176,7 @@ fn begin(edit green: Green, visit: VisitId, action: Action, now: MonotonicTime) 
   match action {
     :say(words) => green.announce(wrapping.speech(name, words))
     :take_ribbon(wanted) => take_ribbon(edit green, visit, wanted)
-    :drop_ribbon => let_go(edit green, visit, green.ribbon_of(visit))
+    :drop_ribbon(named) => drop_ribbon(edit green, visit, named)
     :dance(move) => return Turn { ribbon: green.ribbon_of(visit), move, helpers: [name] }
     :ask(dancer, move) => return ask(edit green, name, green.find_ribbon(dancer), move)
     :tuck(words) => tuck(edit green, green.ribbon_of(visit), words)
@@ -195,6 +195,12 @@ fn take_ribbon(edit green: Green, visit: VisitId, wanted: Ribbon?) fails Refusal
   green.announce(
     "{green.holder(ribbon)} takes the {ribbon.name} ribbon ({ribbon.letter()}) from {villagers.minder(ribbon)}."
   )
+}
+
+fn drop_ribbon(edit green: Green, visit: VisitId, named: Ribbon?) fails Refusal {
+  held = green.ribbon_of(visit)
+  if named is some(ribbon) and ribbon != held { fail Refusal.usage("drop") }
+  let_go(edit green, visit, held)
 }
 
 fn let_go(edit green: Green, visit: VisitId, ribbon: Ribbon) {

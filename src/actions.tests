@@ -23,7 +23,7 @@ fn visit_of(player: Player) -> VisitId { VisitId(u64(Int(player))) }
 fn attempt(edit green: Green, player: Player, deed: Deed, secret: Str) fails Refusal {
   action: Action = match deed {
     :take_ribbon(near) => :take_ribbon(Ribbon.all[near])
-    :drop_ribbon => :drop_ribbon
+    :drop_ribbon => :drop_ribbon(none)
     :tuck => :tuck(secret)
     :dance(pass, side) => :dance(Move { pass, neighbor: :on(side) })
     :ask(near, pass, side) => :ask(Ribbon.all[near].name, Move { pass, neighbor: :on(side) })

@@ -11,7 +11,7 @@ pub type View = help | who | look(page: Int) | notes | gossip
 pub type Action =
   | say(Text)
   | take_ribbon(Ribbon?)
-  | drop_ribbon
+  | drop_ribbon(Ribbon?)
   | dance(Move)
   | tuck(Text)
   | ask(dancer: Text, move: Move)
@@ -30,14 +30,14 @@ pub fn parse(line: Str) -> Command fails Refusal {
     "notes" => :view(:notes)
     "gossip" => :view(:gossip)
     "say" => :act(:say(some_words(rest, "say Lovely day for it")))
-    "take" => :act(:take_ribbon(parse_ribbon(rest)))
+    "take" => :act(:take_ribbon(parse_ribbon(rest, "take, take gold or take G")))
     "tuck" => :act(:tuck(some_words(rest, "tuck Hodge waters the cider")))
-    "drop" => :act(:drop_ribbon)
+    "drop" => :act(:drop_ribbon(parse_ribbon(rest.lower_ascii(), "drop")))
     "over" | "under" => {
       :act(:dance(parse_move(line.words().list()) else fail Refusal.usage("{verb} left")))
     }
     "ask" => :act(parse_request(rest) else fail Refusal.usage("ask Hodge over left"))
-    "quit" => :quit
+    "quit" => if rest.is_empty() { :quit } else { fail Refusal.usage("quit") }
     else => fail Refusal.unknown_command
   }
 }
@@ -49,12 +49,12 @@ fn parse_page(text: Str) -> Int fails Refusal {
 }
 
 // Returns none if any ribbon will do.
-fn parse_ribbon(text: Str) -> Ribbon? fails Refusal {
+fn parse_ribbon(text: Str, example: Str) -> Ribbon? fails Refusal {
   match text.words().filter(word => word != "the" and word != "ribbon") {
     [] => none
     ["a"] if text.ends_with("ribbon") => none
     [word] if ring.ribbon_called(word) is some(ribbon) => ribbon
-    else => fail Refusal.usage("take, take gold or take G")
+    else => fail Refusal.usage(example)
   }
 }
 
@@ -91,6 +91,8 @@ expect parse("say") fails :usage(_)
 expect parse("waltz") fails :unknown_command
 expect parse(each("take", "take a ribbon")) == :act(:take_ribbon(none))
 expect parse(each("take a", "take Amber", "take the amber ribbon")) == :act(:take_ribbon(:amber))
+expect parse(each("drop", "drop ribbon", "drop a ribbon")) == :act(:drop_ribbon(none))
+expect parse(each("drop G", "drop the gold ribbon")) == :act(:drop_ribbon(:gold))
 expect parse("Over LEFT") == :act(:dance(Move { pass: :over, neighbor: :on(:left) }))
 expect parse("under Bob") == :act(:dance(Move { pass: :under, neighbor: :called("Bob") }))
 expect parse(each("take puce", "over", "under left right")) fails :usage(_)

@@ -133,7 +133,7 @@ fn begin_in_both(
   other = ending_of(() => begin(edit b, visit, action, now))
   prove if action is :say(_) { ending == other }
   prove if action is :take_ribbon(_) { ending == other }
-  prove if action is :drop_ribbon { ending == other }
+  prove if action is :drop_ribbon(_) { ending == other }
   prove if action is :tuck(_) { ending == other }
   prove if action is :dance(_) { ending == other }
   prove if action is :ask(_, _) { ending == other }
@@ -142,16 +142,16 @@ fn begin_in_both(
   prove if action is :ask(_, _) { a.differs_only_in_words(b, note) }
   prove if action is :tuck(_) { a.secrets.differs_only_in_words(b.secrets, note) }
   prove if action is :tuck(_) { a.differs_only_in_words(b, note) }
-  prove if action is :drop_ribbon {
+  prove if action is :drop_ribbon(_) {
     identical(a.braid, b.braid) and identical(a.visitors, b.visitors)
   }
 
-  prove if action is :drop_ribbon { a.secrets.is_hidden(note) == b.secrets.is_hidden(note) }
-  prove if action is :drop_ribbon and a.secrets.is_hidden(note) {
+  prove if action is :drop_ribbon(_) { a.secrets.is_hidden(note) == b.secrets.is_hidden(note) }
+  prove if action is :drop_ribbon(_) and a.secrets.is_hidden(note) {
     a.secrets.differs_only_in_words(b.secrets, note)
   }
 
-  prove if action is :drop_ribbon { still_agree(a, b, note) }
+  prove if action is :drop_ribbon(_) { still_agree(a, b, note) }
   (ending, other)
 }
 
