@@ -651,3 +651,18 @@ test "a refused line changes nothing, not even when its player dozes off" {
     expect hear("Bob").contains("Ann has dozed off.")
   })
 }
+
+test "capitals make no difference to `take` or `ask`" {
+  with_server(() => {
+    join(["Ann", "Bob"])
+    expect send("Ann", "take Gold Ribbon") == "Ann takes the gold ribbon (G) from Godiva.\n"
+    _ = hear("Bob")
+    expect send("Bob", "TAKE A RIBBON") == "Bob takes the amber ribbon (A) from Agnes.\n"
+    expect send("Bob", "Ask Hodge To Go over left")
+      .ends_with("Hodge (H) goes left, over Ann (G). The ribbons cross.\n")
+
+    // "A RIBBON" is any spare one, and not the one whose letter is A.
+    join(["Cy"])
+    expect send("Cy", "TAKE A RIBBON") == "Cy takes the blue ribbon (B) from Barnaby.\n"
+  })
+}
