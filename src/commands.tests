@@ -1,0 +1,74 @@
+// The words of every command, and some of none.
+const verbs: List<Text> = [
+  "help", "who", "look", "l", "notes", "gossip", "take", "drop", "over", "under", "ask", "quit",
+  "waltz",
+]
+
+const endings: List<Text> = [
+  "",
+  "up",
+  "2",
+  "a",
+  "g",
+  "gold",
+  "ribbon",
+  "a ribbon",
+  "gold ribbon",
+  "the gold ribbon",
+  "the a ribbon",
+  "it",
+  "left",
+  "right",
+  "bob",
+  "hodge over left",
+  "g under bob",
+  "hodge to go over left",
+  "hodge to pass under right",
+  "hodge to dance over bob",
+  "hodge to go",
+]
+
+// Makes a capital of each byte whose bit is set.
+fn with_capitals(line: Str, bits: u32) -> Text {
+  var text = ""
+  for at, byte in line.bytes {
+    text.push_char(Char(if ((bits >> at) & 1) == 1 { byte.upper_ascii() } else { byte }))
+  }
+
+  text
+}
+
+// A name is kept as it was typed, for a refusal to repeat, and is looked up in any case.
+fn with_lower_name(move: Move) -> Move {
+  :called(name) = move.neighbor else return move
+  Move { ..move, neighbor: :called(name.lower_ascii()) }
+}
+
+type Parsed = command(Command) | refused(Refusal)
+
+fn meaning(line: Str) -> Parsed {
+  :command(match parse(line) catch refusal { return :refused(refusal) } {
+    :act(:dance(move)) => :act(:dance(with_lower_name(move)))
+    :act(:ask(dancer, move)) => :act(:ask(dancer.lower_ascii(), with_lower_name(move)))
+    other => other
+  })
+}
+
+test "a line means the same, or is refused in the same way, whichever letters are capitals" (
+  bits: u32,
+) {
+  for verb in verbs {
+    for ending in endings {
+      line = "{verb} {ending}"
+      for typed in [with_capitals(line, bits), with_capitals(line, ~bits)] {
+        expect meaning(typed) == meaning(line)
+      }
+    }
+  }
+}
+
+test "what a player says or tucks keeps its case" (bits: u32) {
+  words = with_capitals("take the gold ribbon", bits)
+  expect parse("{with_capitals("say", bits)} {words}") == :act(:say(words))
+  expect parse("{with_capitals("tuck", bits)} {words}") == :act(:tuck(words))
+}
