@@ -53,8 +53,8 @@
 - A name is 2 to 16 ASCII letters or digits, beginning with a letter, and is unique among those
   present whatever its case. Villagers' names, colors and a few of the game's words are reserved. A
   newcomer has five minutes from connecting to give one.
-- A command may be in any case, but for the optional words of `take the gold ribbon` and
-  `ask Hodge to go over left`, which have to be in lower case.
+- Capitals make no difference to a command's words. So `take A` is the amber ribbon, and
+  `TAKE A RIBBON` is any spare one. What a player says or tucks keeps its case.
 - `quit` takes no other words. `drop` takes none, or words that `take` would accept, so long as they
   don't name a ribbon other than the player's own. Anything else gets `Try it like this: quit` or
   `Try it like this: drop`. A well-formed `drop` from someone with no ribbon is told that they have none.

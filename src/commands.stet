@@ -21,9 +21,10 @@ pub data Move { pass: Pass, neighbor: Neighbor }
 pub type Neighbor = on(Side) | called(Text)
 
 pub fn parse(line: Str) -> Command fails Refusal {
-  (verb, after_verb) = line.cut(' ')
+  (first_word, after_verb) = line.cut(' ')
+  verb = first_word.lower_ascii()
   rest = (after_verb else "").trim()
-  match verb.lower_ascii() {
+  match verb {
     "help" | "?" => :view(:help)
     "who" => :view(:who)
     "look" | "l" => :view(:look(parse_page(rest)))
@@ -32,7 +33,7 @@ pub fn parse(line: Str) -> Command fails Refusal {
     "say" => :act(:say(some_words(rest, "say Lovely day for it")))
     "take" => :act(:take_ribbon(parse_ribbon(rest, "take, take gold or take G")))
     "tuck" => :act(:tuck(some_words(rest, "tuck Hodge waters the cider")))
-    "drop" => :act(:drop_ribbon(parse_ribbon(rest.lower_ascii(), "drop")))
+    "drop" => :act(:drop_ribbon(parse_ribbon(rest, "drop")))
     "over" | "under" => {
       :act(:dance(parse_move(line.words().list()) else fail Refusal.usage("{verb} left")))
     }
@@ -50,9 +51,10 @@ fn parse_page(text: Str) -> Int fails Refusal {
 
 // Returns none if any ribbon will do.
 fn parse_ribbon(text: Str, example: Str) -> Ribbon? fails Refusal {
-  match text.words().filter(word => word != "the" and word != "ribbon") {
+  lower = text.lower_ascii()
+  match lower.words().filter(word => word != "the" and word != "ribbon") {
     [] => none
-    ["a"] if text.ends_with("ribbon") => none
+    ["a"] if lower.ends_with("ribbon") => none
     [word] if ring.ribbon_called(word) is some(ribbon) => ribbon
     else => fail Refusal.usage(example)
   }
@@ -61,9 +63,9 @@ fn parse_ribbon(text: Str, example: Str) -> Ribbon? fails Refusal {
 // Reads "Hodge over left", or more politely, "Hodge to go over left".
 fn parse_request(text: Str) -> Action? {
   words = text.words().list()
-  match words {
-    [dancer, _, _] | [dancer, "to", "go" | "pass" | "dance", _, _] => {
-      :ask(dancer, try parse_move(words.last_items(2)))
+  match words.map(word => word.lower_ascii()) {
+    [_, _, _] | [_, "to", "go" | "pass" | "dance", _, _] => {
+      :ask(words[0], try parse_move(words.last_items(2)))
     }
     else => none
   }
