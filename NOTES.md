@@ -1,25 +1,7 @@
 # Notes
 
 ## Open questions about the spec
-- **Can a ribbon slide across a crossing?** Decided: no. Ribbons lie tight against the pole, so a
-  crossing stays where it was laid until it's danced backward. A braid that a topologist could
-  shake loose, by sliding a third ribbon past a crossing, still has to be unpicked here.
-- **What pins a note that has only just been tucked?** Decided: its author's thumb, until their
-  ribbon next crosses another. If they let go of the ribbon first, or leave, the note falls.
-- **What if there are more players than ribbons?** Decided: there are eight ribbons. Everyone else
-  can watch, talk and coax the villagers until one comes free.
-- **Should a fresh note be safe until its author dances?** Built: no. Anyone can bury it and free it
-  in two steps, by asking a villager beside the author to pass and come back. The alternative is to
-  refuse steps across another player's thumb, which would let one player block the ribbons.
-- **Should players be able to guard a note for good?** Built: yes. Two neighbors who keep talking
-  never doze off, and nobody else can undo a crossing of their two ribbons. One player can also keep
-  tucking: a thumb in the way adds two steps that the count in `notes` leaves out. The alternatives
-  are a limit on how long a ribbon is held, and a mention of thumbs in the count.
-- **Should a name be kept for its owner?** Built: no, there are no accounts. Once Ann leaves, anyone
-  can be Ann, and tuck a note that's read out as hers.
-- **Should limits be by address?** Built: they're by connection, so that a household can play
-  together. A script that keeps reconnecting gets a new burst each time, and can say over 20,000
-  lines a second. One machine on the server's own network can also take all 256 places.
+None.
 
 ## What must always hold
 1. A note falls exactly when nothing pins it: never while a crossing lies on it, and at once when
@@ -35,7 +17,15 @@
 10. A refused line changes nothing, and drops no note.
 
 ## Other rules
-- A step needs no consent from the neighbor who is passed.
+- Ribbons lie tight against the pole, so a crossing stays where it was laid until it's danced
+  backward. No ribbon slides past a crossing.
+- A fresh note is held by its author's thumb, until their ribbon next crosses another. If they let
+  go of the ribbon first, or leave, the note falls.
+- There are eight ribbons. Everyone else can watch, talk and coax the villagers until one comes free.
+- A step needs no consent from the neighbor who is passed. So anyone may bury a fresh note and free
+  it before its author dances, by asking a villager to pass and come back.
+- Players may guard a note for good. Two neighbors who keep talking never doze off, and nobody else
+  can undo a crossing of their two ribbons.
 - Paper wedges ribbons apart. A step across a note that a thumb holds always buries it, even if it
   would otherwise have undone a crossing. A thumb holds one note at a time.
 - The counts in `notes` are of crossings, and leave out thumbs. A thumb that's in the way adds steps.
@@ -53,13 +43,17 @@
 - A name is 2 to 16 ASCII letters or digits, beginning with a letter, and is unique among those
   present whatever its case. Villagers' names, colors and a few of the game's words are reserved. A
   newcomer has five minutes from connecting to give one.
+- A name isn't kept for someone who has left. Once Ann leaves, anyone can be Ann.
 - Capitals make no difference to a command's words. So `take A` is the amber ribbon, and
-  `TAKE A RIBBON` is any spare one. What a player says or tucks keeps its case.
+  `TAKE A RIBBON` or `take the A ribbon` is any spare one. After `drop`, those two mean whichever
+  ribbon is held. What a player says or tucks keeps its case.
 - `quit` takes no other words. `drop` takes none, or words that `take` would accept, so long as they
   don't name a ribbon other than the player's own. Anything else gets `Try it like this: quit` or
   `Try it like this: drop`. A well-formed `drop` from someone with no ribbon is told that they have none.
 - A line is at most 500 bytes of UTF-8, with no control characters. After a burst of 30, a
   connection's lines are slowed to five a second, whatever is in them.
+- Limits are by connection and not by address, since the game is meant for a group who know each
+  other.
 - Speech and the quoted line of a reading are sent in rows of 79 bytes at most, with nothing else
   between them. So is gossip that was saved unwrapped. No other line is wrapped.
 - Each row takes as many whole words as fit, and the spaces at a break are left out. Only ASCII
