@@ -152,6 +152,12 @@ pub fn perform(edit green: Green, visit: VisitId, action: Action, now: Monotonic
     green.visitors.row(visit)?.ribbon is none and green.only_lost_abandoned_notes(old green)
   }
 
+  // A drop works exactly when the player has a ribbon, and names no other.
+  claim if action is :drop_ribbon(named) {
+    held = (old green).visitors.row(visit)?.ribbon
+    succeeds == (held is not none and (named is none or named == held))
+  }
+
   // Any other action makes a note fall only by a step that undoes the crossing on top of it.
   claim every note: NoteId {
     if succeeds
