@@ -48,7 +48,6 @@ fn rows(head: Str, text: Str, indent: Str) -> List<Text> {
   var done = List<Text>(), rest = text
   loop {
     decreases rest.size + if done.is_empty() { 1 } else { 0 }
-    invariant done.is_empty() or (rest.size > 0 and rest[0] != ' ')
     invariant left_over(done, head.size, text.bytes, indent.size) == rest.bytes
     invariant if head.size <= 79 {
       every row in done { row.size <= 79 }
@@ -56,7 +55,6 @@ fn rows(head: Str, text: Str, indent: Str) -> List<Text> {
 
     invariant done.is_empty()
       or (head.bytes.is_prefix_of(done[0].bytes) and head.size + text.size > 79)
-    invariant every at in 1..done.size { indent.bytes.is_prefix_of(done[at].bytes) }
 
     lead = if done.is_empty() { head } else { indent }
     piece = first_piece(rest, max_row_size - lead.size, max_row_size - indent.size)
