@@ -1,7 +1,9 @@
 # Notes
 
 ## Open questions about the spec
-None.
+- **Does `the A ribbon` mean the amber one?** Built: no. It's read as `the a ribbon` is, and means
+  any ribbon, though `the G ribbon` is the gold one. So `drop the A ribbon` gives back whichever is
+  held, and spills its note. The alternative is that `a` after `the` is always the letter.
 
 ## What must always hold
 1. A note falls exactly when nothing pins it: never while a crossing lies on it, and at once when
@@ -45,8 +47,8 @@ None.
   newcomer has five minutes from connecting to give one.
 - A name isn't kept for someone who has left. Once Ann leaves, anyone can be Ann.
 - Capitals make no difference to a command's words. So `take A` is the amber ribbon, and
-  `TAKE A RIBBON` or `take the A ribbon` is any spare one. After `drop`, those two mean whichever
-  ribbon is held. What a player says or tucks keeps its case.
+  `TAKE A RIBBON` is any spare one. `drop a ribbon` means whichever is held. What a player says or
+  tucks keeps its case.
 - `quit` takes no other words. `drop` takes none, or words that `take` would accept, so long as they
   don't name a ribbon other than the player's own. Anything else gets `Try it like this: quit` or
   `Try it like this: drop`. A well-formed `drop` from someone with no ribbon is told that they have none.
