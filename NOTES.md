@@ -1,9 +1,7 @@
 # Notes
 
 ## Open questions about the spec
-- **Does `the A ribbon` mean the amber one?** Built: no. It's read as `the a ribbon` is, and means
-  any ribbon, though `the G ribbon` is the gold one. So `drop the A ribbon` gives back whichever is
-  held, and spills its note. The alternative is that `a` after `the` is always the letter.
+None.
 
 ## What must always hold
 1. A note falls exactly when nothing pins it: never while a crossing lies on it, and at once when
@@ -17,6 +15,12 @@
 8. On a terminal of 80 columns or more, no row begins with words that a player said or tucked.
 9. Wrapping loses, adds and reorders none of a player's characters, apart from the spaces at a break.
 10. A refused line changes nothing, and drops no note.
+11. The marked crossings are exactly those that pin the traced note now, so over all pages they
+    number what `notes` says.
+12. A figure leaves the braid, the notes and their helpers just as asking for its taken steps one by
+    one would.
+13. A figure adds at most one crossing, as the last step taken, and never dances for another player.
+14. Nothing else happens between a figure's steps. After a crash, all that it took are there, or none.
 
 ## Other rules
 - Ribbons lie tight against the pole, so a crossing stays where it was laid until it's danced
@@ -36,8 +40,8 @@
 - A note's helpers are all who undid a crossing that pinned it, even a twist of their own. A
   villager who was asked is thanked along with the asker. Past 100, the earliest are "many others".
 - `gossip` has the last 20 notes that fell.
-- A player who hasn't danced, tucked, asked or spoken for ten minutes dozes off, and their ribbon
-  goes back to its villager. Looking doesn't count.
+- A player who hasn't danced, tucked, asked, called or spoken for ten minutes dozes off, and their
+  ribbon goes back to its villager. Looking and tracing don't count.
 - Villagers dance unasked only to hide three rumors, when the pole has no notes and the green is
   empty. They have twelve, which then repeat. They chatter when the green has been quiet.
 - The pole holds 200 notes and 1,000 crossings. Once it has that many crossings, the only steps
@@ -49,11 +53,12 @@
 - Capitals make no difference to a command's words. So `take A` is the amber ribbon, and
   `TAKE A RIBBON` is any spare one. `drop a ribbon` means whichever is held. What a player says or
   tucks keeps its case.
+- Straight after `the`, `a` is the letter. So `the a ribbon` is the amber one, for `take` and `drop`.
 - `quit` takes no other words. `drop` takes none, or words that `take` would accept, so long as they
   don't name a ribbon other than the player's own. Anything else gets `Try it like this: quit` or
   `Try it like this: drop`. A well-formed `drop` from someone with no ribbon is told that they have none.
 - A line is at most 500 bytes of UTF-8, with no control characters. After a burst of 30, a
-  connection's lines are slowed to five a second, whatever is in them.
+  connection's lines are slowed to five a second, whatever is in them. A call is one line.
 - Limits are by connection and not by address, since the game is meant for a group who know each
   other.
 - Speech and the quoted line of a reading are sent in rows of 79 bytes at most, with nothing else
@@ -64,3 +69,18 @@
   (code points) at the end of each row.
 - Later rows of speech begin with four spaces, and those of a reading with `***` and four spaces.
 - The green holds 256 connections. One that falls 1,000 announcements behind is told that it missed some.
+- A player traces one note at a time, until it falls, they leave or they type `trace off`, which always
+  replies `You stop tracing.` Nobody else sees or hears of it. A refused `trace` leaves it as it was.
+- A note's number is digits, however many, with or without a `#` straight before them. One above zero
+  that isn't an unread note's gets `There's no note #9 on the pole.` Anything else, even `+3`, gets
+  `Try it like this: trace 3`.
+- Each page of a tracer's `look` ends with the note's line from `notes`, even if only a thumb holds it.
+  The sky above the last page doesn't. A crossing behind the pole is marked at both edges.
+- A call with no steps, more than 20, or an empty or malformed one gets
+  `Try it like this: call C over B, B over C`. If `ask` would refuse its first step, or only put it to
+  another player, the line does just what that `ask` would.
+- Otherwise everyone hears `Bob calls a figure.`, and then each step as for `ask`, without the line
+  that asks a villager. The green hears nothing of a step that's refused.
+- After a figure, its caller alone gets their `look`, unless the last step taken freed a note, then
+  any refusal, and then `The figure stopped after 2 of 3 steps.` if some weren't taken. Like any
+  `look`, it comes after all the news so far, and shows what others have done since the figure.
