@@ -160,7 +160,7 @@ fn spills(held: Ribbon, line: Str) -> Bool {
 fn means(held: Ribbon, words: [Text]) -> Bool {
   match words.filter(word => word != "the" and word != "ribbon") {
     [] => true
-    ["a"] => words.last() == "ribbon" or held is :amber
+    ["a"] => held is :amber or (words.last() == "ribbon" and words != ["the", "a", "ribbon"])
     [color] => color == held.name
     else => false
   }

@@ -52,9 +52,10 @@ fn parse_page(text: Str) -> Int fails Refusal {
 // Returns none if any ribbon will do.
 fn parse_ribbon(text: Str, example: Str) -> Ribbon? fails Refusal {
   lower = text.lower_ascii()
-  match lower.words().filter(word => word != "the" and word != "ribbon") {
+  words = lower.words().list()
+  match words.filter(word => word != "the" and word != "ribbon") {
     [] => none
-    ["a"] if lower.ends_with("ribbon") => none
+    ["a"] if lower.ends_with("ribbon") and not words.join(" ").contains("the a") => none
     [word] if ring.ribbon_called(word) is some(ribbon) => ribbon
     else => fail Refusal.usage(example)
   }
@@ -93,6 +94,7 @@ expect parse("say") fails :usage(_)
 expect parse("waltz") fails :unknown_command
 expect parse(each("take", "take a ribbon")) == :act(:take_ribbon(none))
 expect parse(each("take a", "take Amber", "take the amber ribbon")) == :act(:take_ribbon(:amber))
+expect parse(each("take the A ribbon", "take THE  a ribbon")) == :act(:take_ribbon(:amber))
 expect parse(each("drop", "drop ribbon", "drop a ribbon")) == :act(:drop_ribbon(none))
 expect parse(each("drop G", "drop the gold ribbon")) == :act(:drop_ribbon(:gold))
 expect parse("Over LEFT") == :act(:dance(Move { pass: :over, neighbor: :on(:left) }))

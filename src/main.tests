@@ -666,3 +666,19 @@ test "capitals make no difference to `take` or `ask`" {
     expect send("Cy", "TAKE A RIBBON") == "Cy takes the blue ribbon (B) from Barnaby.\n"
   })
 }
+
+test "`the A ribbon` is the amber one, and `a ribbon` is any" {
+  with_server(() => {
+    join(["Ann", "Bob"])
+    _ = play("Ann", ["take gold", "tuck I like turnips"]) + hear("Bob")
+    for line in ["drop the A ribbon", "drop the a ribbon"] {
+      expect send("Ann", line) == "Try it like this: drop\n"
+    }
+
+    expect send("Bob", "notes") == "Ann's note #1 is pinned by only a thumb.\n"
+    _ = send("Bob", "take A")
+    join(["Cy"])
+    expect send("Cy", "take the A ribbon") == "Bob has that ribbon.\n"
+    expect send("Cy", "TAKE A RIBBON") == "Cy takes the blue ribbon (B) from Barnaby.\n"
+  })
+}
