@@ -262,21 +262,28 @@ pub fn Braid.notes(self) -> List<NoteId> {
 pub fn Braid.pin_count(self, note: NoteId) -> Int {
   claim if copies(self, note) <= 1 { result == pins(@crossings, note) }
 
+  @pins_of(note).size
+}
+
+// Returns the positions of the crossings that pin a note, directly or by lying on others that do.
+pub fn Braid.pins_of(self, note: NoteId) -> List<Size> {
+  claim if copies(self, note) <= 1 { result.size == pins(@crossings, note) }
+
   proof unpinned(@crossings, note)
-  first = @crossings.find_where(it => it.left_note == note or it.right_note == note) else return 0
+  first = @crossings.find_where(it => it.left_note == note or it.right_note == note) else return []
   proof unpinned(@crossings[..first], note)
-  var pile = Pile(@crossings[first]), count = 1
+  var pile = Pile(@crossings[first]), found: List<Size> = [first]
   for done, crossing in @crossings[first + 1..] {
     invariant if copies(self, note) <= 1 {
-      count == pins(@crossings[..first + 1 + done], note) and every place in 0..8 {
+      found.size == pins(@crossings[..first + 1 + done], note) and every place in 0..8 {
         pile.places[place] == leads_to_pin(@crossings[..first + 1 + done], place, note)
       }
     }
 
-    if pile.add_if_touching(crossing) { count += 1 }
+    if pile.add_if_touching(crossing) { found.push(first + 1 + done) }
   }
 
-  count
+  found
 }
 
 // Returns the notes that a crossing pins, directly or by lying on other crossings.

@@ -4,7 +4,7 @@
 //      \ /    |      top. The two edges of the picture join behind the pole, so a crossing there
 //       A     |      is drawn half at each edge.
 //      / \    |      A > is the corner of a note, which the margin numbers.
-//     B   A   C
+//     B   A   C      A * after the top letter marks a crossing that pins the traced note.
 part picture_rules
 
 import ./braid {
@@ -20,12 +20,15 @@ pub fn column_of(place: Place) -> Int { 4 * place + 2 }
 // Crossings that are drawn side by side. No two of them share a place.
 type Row = List<Crossing>
 
-// Returns the rows from the bottom up. Each crossing is as low as it can go, so the first row has
-// exactly those with nothing lying on them.
-fn rows_of(braid: Braid) -> List<Row> {
-  claim lays_out(result, braid.crossings, 0)
+// The rows are from the bottom up, and `levels` says which of them each crossing is in.
+type Layout { rows: List<Row>, levels: List<Int> }
 
-  var rows = List<Row>(), heights = [0; ribbon_count]
+// Each crossing is as low as it can go, so the first row has exactly those with nothing lying on
+// them.
+fn layout_of(braid: Braid) -> Layout {
+  claim lays_out(result.rows, braid.crossings, 0)
+
+  var rows = List<Row>(), levels = List.filled(braid.crossings.size, 0), heights = [0; ribbon_count]
   for at, crossing in reverse braid.crossings {
     invariant lays_out(rows, braid.crossings, at)
     invariant every place in 0..8 {
@@ -41,22 +44,23 @@ fn rows_of(braid: Braid) -> List<Row> {
     height = max(heights[crossing.left], heights[crossing.right()])
     if height == rows.size { rows.push([]) }
     rows[height].push(crossing)
+    levels[at] = height
     heights[crossing.left] = height + 1
     heights[crossing.right()] = height + 1
   }
 
-  rows
+  Layout { rows, levels }
 }
 
 pub fn page_count(braid: Braid) -> Int {
   // Every crossing is on some page.
   claim every at in 0..braid.crossings.size { level(braid.crossings, at) < 5 * result }
 
-  max(rows_of(braid).size.ceil_div(rows_per_page), 1)
+  max(layout_of(braid).rows.size.ceil_div(rows_per_page), 1)
 }
 
 // Page 1 is at the dancers' hands, and later pages are further up the pole.
-pub fn draw(braid: Braid, page: Int) -> List<Text> {
+pub fn draw(braid: Braid, page: Int, traced: NoteId? = none) -> List<Text> {
   require 1 <= page <= page_count(braid)
 
   // Each crossing whose row is on this page is drawn there, and no other is.
@@ -73,7 +77,8 @@ pub fn draw(braid: Braid, page: Int) -> List<Text> {
   // The last line of the first page has the ribbons that the dancers hold, and their thumbs' notes.
   claim if page == 1 { shows_hands(result[result.size - 1], braid) }
 
-  rows = rows_of(braid)
+  Layout { rows, levels } = layout_of(braid)
+  pins: List<Size> = if traced is some(note) { braid.pins_of(note) } else { [] }
   first = (page - 1) * rows_per_page
   end = min(first + rows_per_page, rows.size)
 
@@ -98,7 +103,13 @@ pub fn draw(braid: Braid, page: Int) -> List<Text> {
     row = rows[at]
     lines.push(slants(row, '/', '\\'))
     order = order_above(row, order)
-    lines.push(meetings(row, order))
+    lines.push(
+      meetings(
+        row,
+        order,
+        left => pins.any(pin => levels[pin] == at and braid.crossings[pin].left == left),
+      )
+    )
     lines.push(slants(row, '\\', '/'))
     lines.push(
       letters(
@@ -184,7 +195,8 @@ fn slants(row: Row, on_left: u8, on_right: u8) -> Text {
   line.text()
 }
 
-fn meetings(row: Row, above: [Ribbon]) -> Text {
+// `is_marked` is given a crossing's left place.
+fn meetings(row: Row, above: [Ribbon], is_marked: fn(Place) -> Bool) -> Text {
   proved require is_side_by_side(row) and above.size == 8
   claim has_meetings(result, row, above)
 
@@ -201,13 +213,17 @@ fn meetings(row: Row, above: [Ribbon]) -> Text {
     // These are the same column, except behind the pole.
     line.cells[column_of(crossing.left) + 2] = top.letter()[0]
     line.cells[column_of(crossing.right()) - 2] = top.letter()[0]
+    if is_marked(crossing.left) {
+      line.cells[column_of(crossing.left) + 3] = '*'
+      line.cells[column_of(crossing.right()) - 1] = '*'
+    }
   }
 
   line.text()
 }
 
 fn straight_ribbons(row: Row) -> Line {
-  claim every column in 0..33 {
+  claim every column in 0..34 {
     result.cells[column]
       == if column % 4 == 2 and not is_crossed(row, column / 4) { '|' } else { ' ' }
   }
@@ -220,11 +236,12 @@ fn straight_ribbons(row: Row) -> Line {
   line
 }
 
-type Line { cells: [u8; width + 1] = [' '; width + 1] }
+// The last two cells are for a crossing behind the pole, and its mark.
+type Line { cells: [u8; width + 2] = [' '; width + 2] }
 
 fn Line.text(self) -> Text {
   proved require @is_plain()
-  claim result.size <= 33 and every column in 0..33 { cell(result, column) == @cells[column] }
+  claim result.size <= 34 and every column in 0..34 { cell(result, column) == @cells[column] }
   claim result.is_ascii()
 
   @cells.utf8_lossy().trim_end()
