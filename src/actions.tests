@@ -63,8 +63,9 @@ test "whatever players do, each secret is either unseen on the pole or was read 
   }
 
   news = green.news_from(0)
-  shown = [View.who, :look(1), :look(2), :notes, :gossip]
-    .map(view => views.show(green, visit_of(:ann), view))
+  var traced: NoteId? = none
+  shown = [View.who, :look(1), :look(2), :trace(NoteId(1)), :notes, :gossip]
+    .map(view => views.show(green, visit_of(:ann), view, edit traced))
     .join("")
   for index, secret in tucked {
     if green.braid.notes().has(NoteId(index + 1)) {
@@ -80,8 +81,10 @@ fn all_seen(green: Green) -> Text {
   var seen = green.news_from(0)
   for player in Player.all {
     seen.add(views.welcome(green, visit_of(player)))
-    for view in [View.help, :who, :look(1), :look(2), :notes, :gossip] {
-      seen.add(views.show(green, visit_of(player), view))
+    var traced: NoteId? = none
+    note = NoteId(Int(player) + 1)
+    for view in [View.help, :who, :look(1), :look(2), :trace(note), :notes, :gossip] {
+      seen.add(views.show(green, visit_of(player), view, edit traced))
     }
   }
 
@@ -174,6 +177,7 @@ test "no line spills a note under a thumb but a bare `quit`, or a `drop` of that
     "help",
     "who",
     "look",
+    "trace",
     "notes",
     "gossip",
     "say",

@@ -1,11 +1,12 @@
 // Parses a player's line.
+import ./braid { NoteId }
 import ./refusal { Refusal }
 import ./ring { Pass, Ribbon, Side }
 
 pub type Command = view(View) | act(Action) | quit
 
-// These only read, and only the player sees the reply.
-pub type View = help | who | look(page: Int) | notes | gossip
+// These only read the green, and only the player sees the reply.
+pub type View = help | who | look(page: Int) | trace(NoteId) | stop_tracing | notes | gossip
 
 // These change the green.
 pub type Action =
@@ -28,6 +29,7 @@ pub fn parse(line: Str) -> Command fails Refusal {
     "help" | "?" => :view(:help)
     "who" => :view(:who)
     "look" | "l" => :view(:look(parse_page(rest)))
+    "trace" => :view(parse_trace(rest))
     "notes" => :view(:notes)
     "gossip" => :view(:gossip)
     "say" => :act(:say(some_words(rest, "say Lovely day for it")))
@@ -47,6 +49,18 @@ fn parse_page(text: Str) -> Int fails Refusal {
   if text.is_empty() or text.equals_no_case_ascii("up") { return 1 }
   if text.to_int() is some(page) and page >= 1 { return page }
   fail Refusal.usage("look, or to see further up, look 2")
+}
+
+fn parse_trace(text: Str) -> View fails Refusal {
+  if text.equals_no_case_ascii("off") { return :stop_tracing }
+  number = text.trim_prefix("#")
+  digits = number[number.bytes.skip(0, "0")..]
+  if digits.is_empty() or not digits.bytes.all(byte => byte.is_digit()) {
+    fail Refusal.usage("trace 3")
+  }
+
+  // A number that's too large for an Int is still a number, though no note has it.
+  :trace(NoteId(digits.to_int() else fail Refusal.no_such_note(digits)))
 }
 
 // Returns none if any ribbon will do.
@@ -102,6 +116,8 @@ expect parse("under Bob") == :act(:dance(Move { pass: :under, neighbor: :called(
 expect parse(each("take puce", "over", "under left right")) fails :usage(_)
 expect parse(each("look", "look up", "l 1")) == :view(:look(1))
 expect parse(each("look 0", "look -1", "look down")) fails :usage(_)
+expect parse(each("trace 3", "trace #3", "trace 003")) == :view(:trace(NoteId(3)))
+expect parse(each("trace #", "trace ##3", "trace #00", "trace -3", "trace 3 4")) fails :usage(_)
 
 expect parse(each("ask H under right", "ask H to go under right"))
   == :act(:ask("H", Move { pass: :under, neighbor: :on(:right) }))

@@ -1,12 +1,13 @@
 // The words of every command, and some of none.
 const verbs: List<Text> = [
   "help", "who", "look", "l", "notes", "gossip", "take", "drop", "over", "under", "ask", "quit",
-  "waltz",
+  "trace", "waltz",
 ]
 
 const endings: List<Text> = [
   "",
   "up",
+  "off",
   "2",
   "a",
   "g",

@@ -508,7 +508,10 @@ fn day_with(secret: Str) -> Text {
   with_server(() => {
     heard += play("Ann", ["Ann", "take A", "tuck {secret}", "over right", "tuck {secret}"])
     heard += play("Bob", ["Ann", "Bob", "drop", "tuck mine", "take A", "take", "take"])
-    prying = ["help", "who", "look", "look 2", "notes", "gossip", "read 1", "over Edith", "ask"]
+    prying = [
+      "help", "who", "look", "look 2", "notes", "gossip", "read 1", "over Edith", "ask", "trace 1",
+      "trace 2",
+    ]
     heard += play("Bob", prying + ["say turnips", "tuck turnips", "drop", "ask Ann over left"])
     heard += play("Ann", prying + ["tuck {secret}", "over right", "over right", "over left"])
 
@@ -680,5 +683,111 @@ test "`the A ribbon` is the amber one, and `a ribbon` is any" {
     join(["Cy"])
     expect send("Cy", "take the A ribbon") == "Bob has that ribbon.\n"
     expect send("Cy", "TAKE A RIBBON") == "Cy takes the blue ribbon (B) from Barnaby.\n"
+  })
+}
+
+// Three crossings pin Ann's note, and a fourth has nothing to do with it.
+fn with_buried_note(scenario: fn()) {
+  with_server(() => {
+    join(["Ann", "Bob"])
+    _ = play("Ann", ["take A", "tuck I like turnips", "over right", "under right", "over right"])
+    _ = hear("Bob") + send("Bob", "ask G over H") + hear("Ann")
+    scenario()
+  })
+}
+
+const marked_picture: Text = [
+  `  *~*~*~*~ the  garland ~*~*~*~`,
+  `  A>  B   C   D   E   F   G   H    #1 under A`,
+  `   \ /    |   |   |   |   |   |`,
+  `    A*    |   |   |   |   |   |`,
+  `   / \    |   |   |   |   |   |`,
+  `  B   A   C   |   |   |   |   |`,
+  `  |    \ /    |   |   |   |   |`,
+  `  |     C*    |   |   |   |   |`,
+  `  |    / \    |   |   |   |   |`,
+  `  |   C   A   D   |   |   G   H`,
+  `  |   |    \ /    |   |    \ /`,
+  `  |   |     A*    |   |     G`,
+  `  |   |    / \    |   |    / \`,
+  `  B   C   D   A   E   F   H   G`,
+  `  Barnaby Dunstan Edith   Hodge`,
+  `      Cicely  Ann     Fulke   Godiva`,
+  "Ann's note #1 is pinned by 3 crossings.\n",
+].join("\n")
+
+// Counts the marked crossings. One that's behind the pole is counted at the right edge only.
+fn marks(seen: Str) -> Int {
+  "ABCDEFGH".char_list().sum(letter => seen.count("{letter}*") - seen.count("\n{letter}*"))
+}
+
+fn is_untraced(seen: Str) -> Bool { marks(seen) == 0 and not seen.contains("is pinned by") }
+
+test "a traced note's pins are marked for its tracer alone, until they stop" {
+  with_buried_note(() => {
+    expect send("Bob", "trace 1") == marked_picture
+    expect hear("Ann") == ""
+    expect is_untraced(send("Ann", "look"))
+
+    for number in ["9", "99999999999999999999"] {
+      expect send("Bob", "trace {number}") == "There's no note #{number} on the pole.\n"
+    }
+
+    for line in ["trace", "trace 0", "trace Ann"] {
+      expect send("Bob", line) == "Try it like this: trace 3\n"
+    }
+
+    expect send("Bob", "look") == marked_picture
+    _ = send("Ann", "over right") + hear("Bob")
+    expect marks(send("Bob", "look")) == 4
+    expect play("Bob", ["TRACE OFF", "trace off"]) == "You stop tracing.\n".repeat(2)
+    expect is_untraced(send("Bob", "look"))
+  })
+}
+
+test "a trace takes the place of another, and ends when its note falls or its tracer leaves" {
+  with_buried_note(() => {
+    _ = send("Ann", "tuck And swedes") + hear("Bob") + send("Bob", "trace 1")
+    seen = send("Bob", "trace #2")
+    expect marks(seen) == 0 and seen.ends_with("\nAnn's note #2 is pinned by only a thumb.\n")
+    expect send("Bob", "look") == seen
+
+    _ = play("Ann", ["drop", "take A", "tuck And leeks", "over right"]) + hear("Bob")
+    expect is_untraced(send("Bob", "look"))
+    expect send("Bob", "trace 2") == "There's no note #2 on the pole.\n"
+
+    expect marks(send("Bob", "trace 3")) == 1
+    close("Bob")
+    _ = hear("Ann")
+    join(["Bob"])
+    expect is_untraced(send("Bob", "look"))
+  })
+}
+
+test "every page of a tracer's look has its marks, and ends with the note's line" {
+  with_server(() => {
+    join(["Ann", "Bob"])
+    _ = play("Ann", ["take A", "tuck I like turnips"])
+    for _ in 0..20 { _ = send("Ann", "over left") }
+    _ = hear("Bob") + send("Bob", "trace 1")
+    for page in 1..=4 {
+      seen = send("Bob", "look {page}")
+      expect marks(seen) == 5 and seen.ends_with("\nAnn's note #1 is pinned by 20 crossings.\n")
+    }
+
+    expect send("Bob", "look 4").lines()[3] == "A*    |   |   |   |   |   |     A*"
+    expect send("Bob", "look 5") == "That's only sky. The top of the pole is at `look 4`.\n"
+  })
+}
+
+test "the welcome and `help` mention tracing, which keeps nobody awake" {
+  with_server(() => {
+    expect (send("Ann", "Ann") + hear("Ann")).contains("`trace`")
+    expect send("Ann", "help").contains("`trace 3`")
+    _ = play("Ann", ["take A", "tuck I like turnips"])
+    wait(9m)
+    _ = play("Ann", ["trace 1", "trace off"])
+    wait(2m)
+    expect hear("Ann").contains("Ann has dozed off.")
   })
 }

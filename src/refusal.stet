@@ -14,6 +14,7 @@ pub type Refusal =
   | pole_is_full
   | holding_note
   | too_many_notes
+  | no_such_note(number: Text)
 
 pub fn Refusal.message(self) -> Text {
   match self {
@@ -30,5 +31,6 @@ pub fn Refusal.message(self) -> Text {
     :pole_is_full => "The braid has reached the ground. Something has to be undone first."
     :holding_note => "Your thumb is on a note already. Dance over or under someone to bury it."
     :too_many_notes => "The pole is more paper than ribbon. Free a note to make room."
+    :no_such_note(number) => "There's no note #{number} on the pole."
   }
 }

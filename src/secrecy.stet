@@ -23,13 +23,22 @@ pub fn tucks_agree(
 }
 
 // **The two greens look and sound the same,** in every view, the welcome and the news.
-pub fn views_agree(a: Green, b: Green, note: NoteId, visit: VisitId, view: View, first: Int) -> Bool
-    fails nothing {
+pub fn views_agree(
+  a: Green,
+  b: Green,
+  note: NoteId,
+  visit: VisitId,
+  view: View,
+  traced: NoteId?,
+  first: Int,
+) -> Bool fails nothing {
   proved require a.differs_only_in_words(b, note)
   claim result
 
   proof secrets.lists_agree(a.secrets, b.secrets, note)
-  views.show(a, visit, view) == views.show(b, visit, view)
+  var traced_a = traced, traced_b = traced
+  views.show(a, visit, view, edit traced_a) == views.show(b, visit, view, edit traced_b)
+    and traced_a == traced_b
     and views.welcome(a, visit) == views.welcome(b, visit)
     and a.news_from(first) == b.news_from(first)
     and a.has_news(first) == b.has_news(first)

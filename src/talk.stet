@@ -11,6 +11,7 @@ import ./commands { Action }
 import ./green { database, Green, VisitId }
 import ./refusal { Refusal }
 import ./views
+import ./braid { NoteId }
 
 const max_line_size = 500
 const time_to_give_name = 5m
@@ -56,6 +57,7 @@ pub fn handle_connection(edit connection: Connection) {
   connection.send(welcome)
 
   connection.idle_timeout = forever  // A visitor may only listen. TCP keepalive drops a dead one.
+  var traced: NoteId? = none
   loop {
     send_news(edit connection, database.state(), edit heard)
     line = read_line_or_news(edit connection, heard, edit breath) else continue
@@ -69,7 +71,7 @@ pub fn handle_connection(edit connection: Connection) {
       :view(view) => {
         // The news comes first, so that the view never shows what the player hasn't heard of.
         green = database.state()
-        reply = views.show(green, visit.id, view)
+        reply = views.show(green, visit.id, view, edit traced)
         send_news(edit connection, green, edit heard)
         connection.send(reply)
       }

@@ -4,6 +4,7 @@ import ./commands { View }
 import ./green { Green, VisitId }
 import ./names
 import ./picture
+import ./refusal { Refusal }
 import ./ring { ribbon_count }
 
 pub const greeting: Text = """
@@ -22,6 +23,7 @@ const help: Text = """
   ask NAME over SIDE   coax someone to dance (or `under`); villagers always will
   drop                 give your ribbon back
   notes                see whose notes are hidden, and how deep
+  trace NUMBER         mark what pins a note as you look: `trace 3`, `trace off`
   gossip               hear the last notes that fell
   who                  see who is here
   say WORDS            talk to the green
@@ -30,6 +32,7 @@ const help: Text = """
   In the picture, the newest crossings are at the bottom, and the letter where
   two ribbons meet is the one on top. The left and right edges join up.
   A > is the corner of a note, which falls when the crossing below it is undone.
+  A * marks each crossing that has to be undone to free the note that you trace.
 
   To undo a crossing, swap the same two back and KEEP THE TOP RIBBON ON TOP:
   if A is on top of B, then A goes over B, or B goes under A. The other way
@@ -40,18 +43,32 @@ const help: Text = """
 pub fn welcome(green: Green, visit: VisitId) -> Text {
   """
 
-    {look(green, visit, 1)}
+    {look(green, visit, 1, none)}
     The pole is keeping {green.secrets.notes().size.with_noun("secret", "secrets")}.
+    To see which crossings pin a note, type `trace` and its number.
     Type `take` for a ribbon, `notes` for the mischief, or `help` to learn the dance.
 
     """
 }
 
-pub fn show(green: Green, visit: VisitId, view: View) -> Text {
+// `traced` is the note that this player last chose to trace, and may have fallen since.
+pub fn show(green: Green, visit: VisitId, view: View, edit traced: NoteId?) -> Text {
   match view {
     :help => help
     :who => who(green)
-    :look(page) => look(green, visit, page)
+    :look(page) => look(green, visit, page, traced)
+    :trace(note) => {
+      if not green.secrets.notes().has(note) {
+        return "{Refusal.no_such_note("{Int(note)}").message()}\n"
+      }
+
+      traced = note
+      look(green, visit, 1, traced)
+    }
+    :stop_tracing => {
+      traced = none
+      "You stop tracing.\n"
+    }
     :notes => notes(green)
     :gossip => gossip(green)
   }
@@ -94,12 +111,14 @@ fn gossip(green: Green) -> Text {
   if readings.is_empty() { "No note has fallen yet.\n" } else { "{readings.join("\n\n")}\n" }
 }
 
-fn look(green: Green, visit: VisitId, page: Int) -> Text {
+fn look(green: Green, visit: VisitId, page: Int, traced: NoteId?) -> Text {
   pages = picture.page_count(green.braid)
   if page > pages {
     return "That's only sky. The top of the pole is at `look {pages}`.\n"
   }
 
+  // A number is never given out again, so a trace ends for good when its note falls.
+  unread = green.secrets.notes().first_where(note => note == traced)
   var lines = List<Text>()
   lines.push(
     if page == pages {
@@ -108,14 +127,15 @@ fn look(green: Green, visit: VisitId, page: Int) -> Text {
       "  . . . `look {page + 1}` for more . . ."
     }
   )
-  lines.append(picture.draw(green.braid, page))
+  lines.append(picture.draw(green.braid, page, unread))
   if page == 1 {
     lines.append(dancers(green, visit))
   } else {
     lines.push("  . . . `look {page - 1}` is below . . .")
   }
 
-  "{lines.join("\n")}\n"
+  depth: Text = if unread is some(note) { note_line(green, note) } else { "" }
+  "{lines.join("\n")}\n{depth}"
 }
 
 // Names each dancer below their ribbon. The names take turns on two lines, and one drops lower if

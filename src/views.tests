@@ -25,7 +25,7 @@ test "the name that begins under each ribbon is the one that finds it, and there
 
   _ = green.braid.dance(ring.Step { from: crossed, pass: :over, toward: :right })
 
-  below = look(green, watcher, 1).lines()[1 + picture.draw(green.braid, 1).size..]
+  below = look(green, watcher, 1, none).lines()[1 + picture.draw(green.braid, 1).size..]
   expect below.join(" ").words().count() == 8 and not below.has("")
   for place in 0..8 {
     [name] = below.filter_map(line => word_at(line, 4 * place + 2)) else panic("not one name")
