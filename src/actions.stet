@@ -1,8 +1,8 @@
 // What players do. Each action edits a draft of the Green, which is discarded if it's refused.
-part secrecy
+part figures, secrecy
 
-import ./braid { Braid, NoteId }
-import ./commands { Action, Move, View }
+import ./braid { Braid, NoteId, Outcome }
+import ./commands { Action, Move, Request, View }
 import ./green { Green, thumbs_stay_put, VisitId, Visitor }
 import ./names
 import ./refusal { Refusal }
@@ -168,7 +168,7 @@ pub fn perform(edit green: Green, visit: VisitId, action: Action, now: Monotonic
     }
   }
 
-  if begin(edit green, visit, action, now) is some(turn) { dance(edit green, turn) }
+  if begin(edit green, visit, action, now) is some(turn) { _ = dance(edit green, turn) }
 }
 
 // A step that's to be taken. The helpers are credited with each note that it loosens.
@@ -184,7 +184,7 @@ fn begin(edit green: Green, visit: VisitId, action: Action, now: MonotonicTime) 
     :take_ribbon(wanted) => take_ribbon(edit green, visit, wanted)
     :drop_ribbon(named) => drop_ribbon(edit green, visit, named)
     :dance(move) => return Turn { ribbon: green.ribbon_of(visit), move, helpers: [name] }
-    :ask(dancer, move) => return ask(edit green, name, green.find_ribbon(dancer), move)
+    :ask(request) => return ask(edit green, name, request, is_in_figure: false)
     :tuck(words) => tuck(edit green, green.ribbon_of(visit), words)
   }
 
@@ -278,24 +278,29 @@ fn tuck(edit green: Green, ribbon: Ribbon, words: Str) fails Refusal {
 }
 
 // A villager always obliges. A player only hears the request, and makes up their own mind.
-fn ask(edit green: Green, asker: Text, ribbon: Ribbon, move: Move) -> Turn? fails Refusal {
+fn ask(edit green: Green, asker: Text, request: Request, is_in_figure: Bool) -> Turn?
+    fails Refusal {
+  (ribbon, move) = (green.find_ribbon(request.dancer), request.move)
   step = step_for(green, ribbon, move)
   passed = green.label(green.braid.ribbon_at(step.to()))
-  request = "{asker} asks {green.label(ribbon)} to go {step.pass.name} {passed}."
+  asking = "{asker} asks {green.label(ribbon)} to go {step.pass.name} {passed}."
   match green.player_holding(ribbon) {
     none => {
-      green.announce("{request} \"{villagers.assent(ribbon, green.news_end())}\"")
+      if not is_in_figure {
+        green.announce("{asking} \"{villagers.assent(ribbon, green.news_end())}\"")
+      }
+
       Turn { ribbon, move, helpers: [asker, green.holder(ribbon)] }
     }
     some(player) if player.name == asker => Turn { ribbon, move, helpers: [asker] }
     some(_) => {
-      green.announce(request)
+      green.announce(asking)
       none
     }
   }
 }
 
-fn dance(edit green: Green, turn: Turn) fails Refusal {
+fn dance(edit green: Green, turn: Turn) -> Outcome fails Refusal {
   // A note falls only if the step freed it, and is then read to the green.
   claim every note: NoteId {
     if succeeds and (old green).secrets.is_hidden(note) and not green.secrets.is_hidden(note) {
@@ -306,7 +311,8 @@ fn dance(edit green: Green, turn: Turn) fails Refusal {
 
   claim if succeeds { green.is_as_sound_as(old green) }
 
-  if take_step(edit green, turn.ribbon, turn.move) is :undone(fallen, loosened) {
+  outcome = take_step(edit green, turn.ribbon, turn.move)
+  if outcome is :undone(fallen, loosened) {
     green.secrets.credit_all(loosened, turn.helpers)
 
     // A crossing lies on at most two notes. src/secrecy.stet couldn't compare two runs of a loop.
@@ -328,9 +334,10 @@ fn dance(edit green: Green, turn: Turn) fails Refusal {
   }
 
   proof if (old green).notes_match() { thumbs_stay_put(old green, green) }
+  outcome
 }
 
-fn take_step(edit green: Green, ribbon: Ribbon, move: Move) -> braid.Outcome fails Refusal {
+fn take_step(edit green: Green, ribbon: Ribbon, move: Move) -> Outcome fails Refusal {
   step = step_for(green, ribbon, move)
   passed = green.braid.ribbon_at(step.to())
   outcome = green.braid.dance(step) catch _ { fail Refusal.pole_is_full }

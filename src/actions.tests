@@ -26,7 +26,8 @@ fn attempt(edit green: Green, player: Player, deed: Deed, secret: Str) fails Ref
     :drop_ribbon => :drop_ribbon(none)
     :tuck => :tuck(secret)
     :dance(pass, side) => :dance(Move { pass, neighbor: :on(side) })
-    :ask(near, pass, side) => :ask(Ribbon.all[near].name, Move { pass, neighbor: :on(side) })
+    :ask(near, pass, side) =>
+      :ask(Request { dancer: Ribbon.all[near].name, move: Move { pass, neighbor: :on(side) } })
     :doze_off => {
       for other in Player.all.filter(each => each != player) {
         green.mark_active(visit_of(other), dawn + 1m)
@@ -150,6 +151,7 @@ fn spills(held: Ribbon, line: Str) -> Bool {
     match commands.parse(line) {
       :view(_) => {}
       :act(action) => perform(edit green, ann, action, dawn)
+      :call(figure) => _ = call_figure(edit green, ann, figure, dawn)
       :quit => leave(edit green, ann)
     }
   } catch _ {
@@ -186,6 +188,7 @@ test "no line spills a note under a thumb but a bare `quit`, or a `drop` of that
     "over",
     "under",
     "ask",
+    "call",
   )
 
   vocabulary: List<Text> = ["", "the", "ribbon", "a", "amber", "gold", "it", "left"]

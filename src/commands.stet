@@ -3,7 +3,9 @@ import ./braid { NoteId }
 import ./refusal { Refusal }
 import ./ring { Pass, Ribbon, Side }
 
-pub type Command = view(View) | act(Action) | quit
+const max_figure_size = 20
+
+pub type Command = view(View) | act(Action) | call(figure: List<Request>) | quit
 
 // These only read the green, and only the player sees the reply.
 pub type View = help | who | look(page: Int) | trace(NoteId) | stop_tracing | notes | gossip
@@ -15,7 +17,10 @@ pub type Action =
   | drop_ribbon(Ribbon?)
   | dance(Move)
   | tuck(Text)
-  | ask(dancer: Text, move: Move)
+  | ask(Request)
+
+// A step that's asked of a dancer, who is given by their name or ribbon.
+pub data Request { dancer: Text, move: Move }
 
 // A step as a player words it. The neighbor to pass is given by their side, name or ribbon.
 pub data Move { pass: Pass, neighbor: Neighbor }
@@ -39,7 +44,8 @@ pub fn parse(line: Str) -> Command fails Refusal {
     "over" | "under" => {
       :act(:dance(parse_move(line.words().list()) else fail Refusal.usage("{verb} left")))
     }
-    "ask" => :act(parse_request(rest) else fail Refusal.usage("ask Hodge over left"))
+    "ask" => :act(:ask(parse_request(rest) else fail Refusal.usage("ask Hodge over left")))
+    "call" => :call(parse_figure(rest) else fail Refusal.usage("call C over B, B over C"))
     "quit" => if rest.is_empty() { :quit } else { fail Refusal.usage("quit") }
     else => fail Refusal.unknown_command
   }
@@ -75,12 +81,18 @@ fn parse_ribbon(text: Str, example: Str) -> Ribbon? fails Refusal {
   }
 }
 
+fn parse_figure(text: Str) -> List<Request>? {
+  var figure = List<Request>()
+  for step in text.split(',') { figure.push(try parse_request(step)) }
+  if figure.size <= max_figure_size { figure } else { none }
+}
+
 // Reads "Hodge over left", or more politely, "Hodge to go over left".
-fn parse_request(text: Str) -> Action? {
+fn parse_request(text: Str) -> Request? {
   words = text.words().list()
   match words.map(word => word.lower_ascii()) {
     [_, _, _] | [_, "to", "go" | "pass" | "dance", _, _] => {
-      :ask(words[0], try parse_move(words.last_items(2)))
+      Request { dancer: words[0], move: try parse_move(words.last_items(2)) }
     }
     else => none
   }
@@ -120,6 +132,7 @@ expect parse(each("trace 3", "trace #3", "trace 003")) == :view(:trace(NoteId(3)
 expect parse(each("trace #", "trace ##3", "trace #00", "trace -3", "trace 3 4")) fails :usage(_)
 
 expect parse(each("ask H under right", "ask H to go under right"))
-  == :act(:ask("H", Move { pass: :under, neighbor: :on(:right) }))
+  == :act(:ask(Request { dancer: "H", move: Move { pass: :under, neighbor: :on(:right) } }))
 
 expect parse(each("ask", "ask Hodge", "ask Hodge about cider")) fails :usage(_)
+expect parse(each("call ,", "call ,A over B", "call A over B,,B over A")) fails :usage(_)

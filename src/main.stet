@@ -22,9 +22,15 @@ claim never uses secrets.Secrets.read_aloud except [actions.flutter_down]
 // Every thumb is lifted at once only when the green opens.
 claim never uses actions.open_green except [village.open]
 
-// Ribbons move only for a connection's own action, or for the villagers' mischief.
-claim never uses braid.Braid.dance except [actions.perform, mischief.make_if_due]
+// Ribbons move only for a connection's own action or figure, or for the villagers' mischief.
+claim never uses braid.Braid.dance except [
+  actions.perform,
+  actions.call_figure,
+  mischief.make_if_due,
+]
+
 claim never uses actions.perform except [talk.act]
+claim never uses actions.call_figure except [talk.call]
 
 data Options is cli.Cli {
   listen: net.Address,      // where players connect

@@ -145,10 +145,10 @@ fn begin_in_both(
   prove if action is :drop_ribbon(_) { ending == other }
   prove if action is :tuck(_) { ending == other }
   prove if action is :dance(_) { ending == other }
-  prove if action is :ask(_, _) { ending == other }
+  prove if action is :ask(_) { ending == other }
   if ending is :refused(_) { return (ending, other) }
   prove if action is :say(_) | :take_ribbon(_) | :dance(_) { a.differs_only_in_words(b, note) }
-  prove if action is :ask(_, _) { a.differs_only_in_words(b, note) }
+  prove if action is :ask(_) { a.differs_only_in_words(b, note) }
   prove if action is :tuck(_) { a.secrets.differs_only_in_words(b.secrets, note) }
   prove if action is :tuck(_) { a.differs_only_in_words(b, note) }
   prove if action is :drop_ribbon(_) {
@@ -169,7 +169,7 @@ fn dance_in_both(
   edit b: Green,
   note: NoteId,
   turn: Turn,
-) -> (Ending<()>, Ending<()>) {
+) -> (Ending<Outcome>, Ending<Outcome>) {
   proved require a.differs_only_in_words(b, note)
   claim result.0 == result.1
   claim if result.0 is :done(_) { still_agree(a, b, note) }

@@ -6,8 +6,8 @@ import tasks
 import unicode
 import server/listener { Connection }
 import server/rules
-import ./actions
-import ./commands { Action }
+import ./actions { Progress }
+import ./commands { Action, Request }
 import ./green { database, Green, VisitId }
 import ./refusal { Refusal }
 import ./views
@@ -76,6 +76,12 @@ pub fn handle_connection(edit connection: Connection) {
         connection.send(reply)
       }
       :act(action) => act(edit connection, visit.id, action)
+      :call(figure) => if call(edit connection, visit.id, figure) is some(progress) {
+        green = database.state()
+        reply = views.after_figure(green, visit.id, traced, progress, figure.size)
+        send_news(edit connection, green, edit heard)
+        connection.send(reply)
+      }
       :quit => return connection.send("The music fades behind you.\n")
     }
   }
@@ -101,6 +107,21 @@ fn act(edit connection: Connection, visit: VisitId, action: Action) {
       Refusal(refusal) => connection.send("{refusal.message()}\n")
       error.Error(failure) => connection.send(explain(failure))
     }
+  }
+}
+
+// Returns none if the call was refused or couldn't be saved, which the player has then been told.
+fn call(edit connection: Connection, visit: VisitId, figure: [Request]) -> Progress? {
+  database.change(
+    rules.no_caller(),
+    (green, _) => actions.call_figure(edit green, visit, figure, Clock.monotonic()),
+  ) catch e {
+    match e {
+      Refusal(refusal) => connection.send("{refusal.message()}\n")
+      error.Error(failure) => connection.send(explain(failure))
+    }
+
+    return none
   }
 }
 

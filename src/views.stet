@@ -1,4 +1,5 @@
 // What a player is shown when they ask.
+import ./actions { Progress }
 import ./braid { NoteId }
 import ./commands { View }
 import ./green { Green, VisitId }
@@ -21,6 +22,7 @@ const help: Text = """
   over SIDE            pass over a neighbor: `over left`, `over Hodge`, `over H`
   under SIDE           pass under a neighbor
   ask NAME over SIDE   coax someone to dance (or `under`); villagers always will
+  call STEP, STEP      ask for up to 20 steps at once: `call C over B, B over C`
   drop                 give your ribbon back
   notes                see whose notes are hidden, and how deep
   trace NUMBER         mark what pins a note as you look: `trace 3`, `trace off`
@@ -37,6 +39,8 @@ const help: Text = """
   To undo a crossing, swap the same two back and KEEP THE TOP RIBBON ON TOP:
   if A is on top of B, then A goes over B, or B goes under A. The other way
   adds a twist. Anything lower down on either ribbon has to be undone first.
+  A figure that you call stops after a step that adds a crossing, and at one
+  that's refused or is another player's to take.
 
   """
 
@@ -72,6 +76,26 @@ pub fn show(green: Green, visit: VisitId, view: View, edit traced: NoteId?) -> T
     :notes => notes(green)
     :gossip => gossip(green)
   }
+}
+
+// What only its caller is told, after a figure of `called` steps.
+pub fn after_figure(
+  green: Green,
+  visit: VisitId,
+  traced: NoteId?,
+  progress: Progress,
+  called: Int,
+) -> Text {
+  if progress.taken == 0 { return "" }
+
+  // A picture would push the reading out of view.
+  var text: Text = if progress.has_just_freed { "" } else { look(green, visit, 1, traced) }
+  if progress.refusal is some(refusal) { text.add("{refusal.message()}\n") }
+  if progress.taken < called {
+    text.add("The figure stopped after {progress.taken} of {called} steps.\n")
+  }
+
+  text
 }
 
 fn notes(green: Green) -> Text {
