@@ -11,6 +11,7 @@ type Deed =
   | tuck
   | dance(Pass, Side)
   | ask(Near, Pass, Side)
+  | call(List<(Near, Pass, Side)>)
   | rejoin
   | doze_off
 
@@ -20,14 +21,22 @@ const dawn = MonotonicTime.distant_past()
 
 fn visit_of(player: Player) -> VisitId { VisitId(u64(Int(player))) }
 
+fn request_of(ribbon: Ribbon, pass: Pass, side: Side) -> Request {
+  Request { dancer: ribbon.name, move: Move { pass, neighbor: :on(side) } }
+}
+
 fn attempt(edit green: Green, player: Player, deed: Deed, secret: Str) fails Refusal {
   action: Action = match deed {
     :take_ribbon(near) => :take_ribbon(Ribbon.all[near])
     :drop_ribbon => :drop_ribbon(none)
     :tuck => :tuck(secret)
     :dance(pass, side) => :dance(Move { pass, neighbor: :on(side) })
-    :ask(near, pass, side) =>
-      :ask(Request { dancer: Ribbon.all[near].name, move: Move { pass, neighbor: :on(side) } })
+    :ask(near, pass, side) => :ask(request_of(Ribbon.all[near], pass, side))
+    :call(steps) => {
+      figure = steps.map(((near, pass, side)) => request_of(Ribbon.all[near], pass, side))
+      _ = call_figure(edit green, visit_of(player), figure, dawn)
+      return
+    }
     :doze_off => {
       for other in Player.all.filter(each => each != player) {
         green.mark_active(visit_of(other), dawn + 1m)
@@ -202,4 +211,124 @@ test "no line spills a note under a thumb but a bare `quit`, or a `drop` of that
       }
     }
   }
+}
+
+// A slow model of Bob's call, made of his `ask`s. Returns what everyone hears, and then what he
+// alone is told.
+fn ask_one_by_one(edit green: Green, figure: [Request]) -> (Text, Text) {
+  var news = "", refusal = "", taken = 0, is_reading = false
+  for request in figure {
+    var next = copy green
+    perform(edit next, visit_of(:bob), :ask(request), dawn + 1h) catch reason {
+      refusal = "{reason.message()}\n"
+      break
+    }
+
+    heard = next.news_from(green.news_end())
+    growth = next.braid.crossings.size - green.braid.crossings.size
+    green = next
+    if growth == 0 {
+      news.add(heard)
+      break
+    }
+
+    for line in heard.lines().filter(each => not each.starts_with("bob asks ")) {
+      news.add("{line}\n")
+    }
+
+    taken += 1
+    is_reading = heard.contains("flutters down")
+    if growth > 0 { break }
+  }
+
+  if taken == 0 { return (news, refusal) }
+  var traced: NoteId? = NoteId(1)
+  look: Text = if is_reading {
+    ""
+  } else {
+    views.show(green, visit_of(:bob), :look(1), edit traced)
+  }
+
+  count: Text = if taken == figure.size {
+    ""
+  } else {
+    "The figure stopped after {taken} of {figure.size} steps.\n"
+  }
+
+  ("bob calls a figure.\n{news}", look + refusal + count)
+}
+
+fn call_at_once(edit green: Green, figure: [Request]) -> (Text, Text) {
+  var draft = copy green
+  progress = call_figure(edit draft, visit_of(:bob), figure, dawn + 1h) catch refusal {
+    return ("", "{refusal.message()}\n")
+  }
+
+  news = draft.news_from(green.news_end())
+  green = draft
+  (news, views.after_figure(green, visit_of(:bob), NoteId(1), progress, figure.size))
+}
+
+// Shows each note's helpers, whether or not it has fallen.
+fn all_readings(take secrets: Secrets) -> List<Text> {
+  var readings = secrets.readings()
+  for note in secrets.notes() { readings.push(secrets.read_aloud(note)) }
+  readings
+}
+
+// Returns all that Bob was sent.
+fn expect_same_as_asking(green: Green, figure: [Request]) -> Text {
+  var called = copy green, asked = copy green
+  (news, reply) = call_at_once(edit called, figure)
+  expect (news, reply) == ask_one_by_one(edit asked, figure)
+  expect called.braid.crossings == asked.braid.crossings and called.braid.held == asked.braid.held
+  expect all_readings(called.secrets) == all_readings(asked.secrets)
+  expect called.visitors.all().values() == asked.visitors.all().values()
+  news + reply
+}
+
+type Weave = List<(Near, Pass, Side, Bool)> where 1 <= it.size <= 18
+type Slips = List<(Size, Request)> where it.size <= 2
+type Meddling = List<(Player, Deed)> where it.size <= 5
+
+test "a figure does and tells just what asking for its steps one by one would" (
+  weave: Weave,
+  meddling: Meddling,
+  slips: Slips,
+) {
+  var green = Green.new(), figure = List<Request>()
+  for player in Player.all { arrive(edit green, visit_of(player), player.name, dawn) }
+
+  // The figure is the way back, so that it often gets far before a slip or a meddler stops it.
+  for (from, pass, toward, has_note) in weave {
+    if has_note {
+      green.braid.tuck(from, green.secrets.hide("Hodge", "turnips"))
+    }
+
+    figure.insert(0, request_of(green.braid.ribbon_at(from), pass, toward.opposite()))
+    _ = green.braid.dance(Step { from, pass, toward })
+  }
+
+  for (player, deed) in meddling { _ = reply_to(edit green, player, deed, "swedes") }
+  _ = expect_same_as_asking(green, figure)
+
+  for (at, slip) in slips { figure.insert(at % (figure.size + 1), slip) }
+  _ = expect_same_as_asking(green, figure)
+}
+
+test "a full pole refuses a figure's first step or a later one, as it would an `ask`" {
+  var green = Green.new()
+  for player in Player.all { arrive(edit green, visit_of(player), player.name, dawn) }
+  for deed in [Deed.take_ribbon(0), :tuck] { attempt(edit green, :ann, deed, "turnips") }
+  for _ in 0..1_000 {
+    _ = green.braid.dance(Step { from: 4, pass: :over, toward: :right })
+  }
+
+  full = "The braid has reached the ground. Something has to be undone first.\n"
+  (cross, undo) = (request_of(:gold, :over, :right), request_of(:blue, :under, :right))
+  expect expect_same_as_asking(green, [cross, undo]) == full
+
+  attempt(edit green, :ann, :dance(:over, :right), "")
+  expect expect_same_as_asking(green, [undo, cross])
+    .ends_with("*** Freed by bob and Barnaby.\n{full}The figure stopped after 1 of 2 steps.\n")
 }

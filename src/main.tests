@@ -515,7 +515,14 @@ fn day_with(secret: Str) -> Text {
     heard += play("Bob", prying + ["say turnips", "tuck turnips", "drop", "ask Ann over left"])
     heard += play("Ann", prying + ["tuck {secret}", "over right", "over right", "over left"])
 
+    heard += play("Bob", [
+      "ask G over H",
+      "call G over H, G over A",
+      "call G over H, Ann over left",
+    ])
+
     set_disk_fault(:full)
+    heard += play("Bob", ["call G over H"])
     heard += play("Bob", ["ask Cicely under left"]) + play("Ann", ["tuck {secret}"])
     set_disk_fault(:ok)
     heard += hear("Bob")
@@ -640,7 +647,16 @@ test "someone with no ribbon is told so only if their `drop` is well formed" {
 }
 
 test "a refused line changes nothing, not even when its player dozes off" {
-  line = each("drop it", "drop gold", "quit it", "take", "tuck more", "over Edith", "waltz")
+  line = each(
+    "drop it",
+    "drop gold",
+    "quit it",
+    "take",
+    "tuck more",
+    "over Edith",
+    "waltz",
+    "call A over E",
+  )
   with_server(() => {
     join(["Ann", "Bob"])
     _ = play("Ann", ["take A", "tuck I like turnips"])
@@ -891,5 +907,65 @@ test "a figure may have 20 steps, and they outlast a crash" {
     join(["Cy"])
     expect send("Cy", "look").contains("~\n  A   B   C   D   E   F   G   H\n  Agnes")
     expect send("Cy", "notes").starts_with("The pole has no secrets.")
+  })
+}
+
+const way_out: Text = "call D under A, C over A, B under A"
+
+test "nothing comes between a figure's steps, whoever else acts at the same time" {
+  with_buried_note(() => {
+    join(["Cy", "Dee"])
+    _ = simulate(only: [], () => {
+      tasks.all(
+        () => send("Bob", way_out),
+        () => send("Ann", "say stop\nsay thief"),
+        () => send("Cy", "call G over H, E over F"),
+      )
+    })
+
+    lines = hear("Dee").lines()
+    bob = lines.find("Bob calls a figure.") else panic("Bob wasn't heard")
+    cy = lines.find("Cy calls a figure.") else panic("Cy wasn't heard")
+    speakers = lines.map(line => line.cut(' ').0)
+    expect speakers[bob..bob + 8].join(" ") == "Bob Dunstan Cicely Barnaby *** *** *** ***"
+    expect speakers[cy..cy + 3].join(" ") == "Cy Godiva Edith"
+    expect lines.size == 13
+  })
+}
+
+test "whatever fails, all of a figure's steps are kept or none, and all if any was announced" {
+  with_buried_note(() => {
+    heard = simulate(() => send("Bob", way_out))
+
+    join(["Cy"])
+    if send("Cy", "gossip").contains("turnips") {
+      expect order_seen_by("Cy") == "ABCDEFHG"
+    } else {
+      expect send("Cy", "notes").ends_with("Ann's note #1 is pinned by 3 crossings.\n")
+      expect not heard.contains("calls a figure") and not heard.contains("goes right")
+    }
+  })
+}
+
+test "a call keeps its caller awake, even one that only asks another player" {
+  with_server(() => {
+    join(["Ann", "Bob"])
+    _ = send("Ann", "take A") + send("Bob", "take B")
+    wait(9m)
+    _ = send("Bob", each("call G over H", "call Ann over left"))
+    wait(2m)
+    heard = hear("Bob")
+    expect heard.contains("Ann has dozed off.") and not heard.contains("Bob has dozed")
+  })
+}
+
+test "a call is one line for a connection's pace" {
+  lines =
+    "Ann\n{"ask A over left\n".repeat(20)}call A over right{", A over right".repeat(19)}\nquit\n"
+  with_server(() => {
+    began = Clock.monotonic()
+    reply = write_bytes_until("Ann", lines, 1m, so_far => so_far.is_closed())
+    expect reply.bytes().utf8_lossy().count("A crossing comes undone.") == 20
+    expect Clock.monotonic() - began < 200ms
   })
 }

@@ -1,6 +1,7 @@
 #!/usr/bin/env python3
 """Runs the built server at its limits: 200 of the longest secrets under 1,000 crossings, with a
-crowd watching. The server is killed, and then the whole tangle is danced out."""
+crowd watching. The server is killed, and then the whole tangle is danced out. Then the pole is
+filled again, and dug out by the longest figures."""
 import os
 import socket
 import subprocess
@@ -47,13 +48,16 @@ def quotation(number):
     return "\n***    ".join([line[:79]] + [line[at : at + 72] for at in range(79, len(line), 72)])
 
 
-server = start()
-try:
-    # Amber goes round and round the pole, so each crossing pins every note before it.
+def fill_pole():
+    """Amber goes round and round the pole, so each crossing pins every note before it."""
     for number in range(NOTES):
         heard = Player().play(["take A", f"tuck {secret(number)}"] + ["over right"] * 5)
         assert "That buries" in heard and "xxx" not in heard, heard
 
+
+server = start()
+try:
+    fill_pole()
     heard = Player().play(["ask A over right", "look 200", "notes"])
     assert "The braid has reached the ground" in heard, heard
     assert "garland" in heard and "#1 under A" in heard, heard
@@ -81,6 +85,19 @@ try:
     for watcher in crowd:
         heard = watcher.play([])
         assert all(heard.count(quotation(number)) == 1 for number in range(5)), heard
+
+    fill_pole()
+    heard = Player().play([f"trace {NOTES + 1}", "look 200", "call A over right, A over left"])
+    assert heard.count(" A*") == 10 and heard.count(f"pinned by {CROSSINGS:,} crossings") == 2, heard
+    assert "The braid has reached the ground" in heard and "calls a figure" not in heard, heard
+
+    # The other seven take turns to pass amber, so the first figure adds eight helpers to every note.
+    for depth in range(CROSSINGS, 0, -20):
+        steps = [f"{'BCDEFGH'[(depth - 1 - done) % 7]} to dance under amber" for done in range(20)]
+        heard = Player().play([f"trace {NOTES + 1}", f"call {', '.join(steps)}"])
+        assert heard.count("comes undone") == 20 and heard.count("flutters down") == 4, heard
+
+    assert "The pole has no secrets" in Player().play(["notes"])
 
     server.terminate()
     assert server.wait(10) == 0
