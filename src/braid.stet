@@ -268,16 +268,29 @@ pub fn Braid.pin_count(self, note: NoteId) -> Int {
 // Returns the positions of the crossings that pin a note, directly or by lying on others that do.
 pub fn Braid.pins_of(self, note: NoteId) -> List<Size> {
   claim if copies(self, note) <= 1 { result.size == pins(@crossings, note) }
+  claim every at in result { at < @crossings.size }
+  claim if copies(self, note) <= 1 {
+    every at in 0..@crossings.size { result.has(at) == is_pin(@crossings, at, note) }
+  }
 
   proof unpinned(@crossings, note)
   first = @crossings.find_where(it => it.left_note == note or it.right_note == note) else return []
   proof unpinned(@crossings[..first], note)
+  prove every at in 0..first { not is_pin(@crossings, at, note) } by {
+    unpinned(@crossings[..at], note)
+  }
+
   var pile = Pile(@crossings[first]), found: List<Size> = [first]
   for done, crossing in @crossings[first + 1..] {
     invariant if copies(self, note) <= 1 {
       found.size == pins(@crossings[..first + 1 + done], note) and every place in 0..8 {
         pile.places[place] == leads_to_pin(@crossings[..first + 1 + done], place, note)
       }
+    }
+
+    invariant every at in found { at < first + 1 + done }
+    invariant if copies(self, note) <= 1 {
+      every at in 0..first + 1 + done { found.has(at) == is_pin(@crossings, at, note) }
     }
 
     if pile.add_if_touching(crossing) { found.push(first + 1 + done) }

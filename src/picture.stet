@@ -8,7 +8,8 @@
 part picture_rules
 
 import ./braid {
-  Braid, Crossing, involves, is_loose, note_under, NoteId, origin, origins_differ, swapped, undoes,
+  Braid, copies, Crossing, involves, is_loose, is_pin, note_under, NoteId, origin, origins_differ,
+  swapped, undoes,
 }
 import ./ring { Place, Ribbon, ribbon_count, Step }
 
@@ -27,10 +28,14 @@ type Layout { rows: List<Row>, levels: List<Int> }
 // them.
 fn layout_of(braid: Braid) -> Layout {
   claim lays_out(result.rows, braid.crossings, 0)
+  claim result.levels.size == braid.crossings.size
+  claim every at in 0..braid.crossings.size { result.levels[at] == level(braid.crossings, at) }
 
   var rows = List<Row>(), levels = List.filled(braid.crossings.size, 0), heights = [0; ribbon_count]
   for at, crossing in reverse braid.crossings {
     invariant lays_out(rows, braid.crossings, at)
+    invariant levels.size == braid.crossings.size
+    invariant every done in at..levels.size { levels[done] == level(braid.crossings, done) }
     invariant every place in 0..8 {
       heights[place] == rows_taken(braid.crossings[at..], place) and heights[place] <= rows.size
     }
@@ -74,11 +79,17 @@ pub fn draw(braid: Braid, page: Int, traced: NoteId? = none) -> List<Text> {
     shows_row(result.reversed(), row, braid.crossings, 5 * (page - 1) + row)
   }
 
+  // The crossings that pin the traced note are marked, and no others.
+  claim every row in 0..result.size / 4 {
+    shows_pins(result.reversed()[4 * row + 2], braid, 5 * (page - 1) + row, traced)
+  }
+
   // The last line of the first page has the ribbons that the dancers hold, and their thumbs' notes.
   claim if page == 1 { shows_hands(result[result.size - 1], braid) }
 
   Layout { rows, levels } = layout_of(braid)
   pins: List<Size> = if traced is some(note) { braid.pins_of(note) } else { [] }
+  marks = pins.map(pin => (levels[pin], braid.crossings[pin].left))
   first = (page - 1) * rows_per_page
   end = min(first + rows_per_page, rows.size)
 
@@ -98,18 +109,16 @@ pub fn draw(braid: Braid, page: Int, traced: NoteId? = none) -> List<Text> {
     invariant if page == 1 { shows_hands(lines[0], braid) }
     invariant if at < end { names_crossers(lines[lines.size - 1], rows[at], order) }
     invariant every done in 0..at - first { shows_row(lines, done, braid.crossings, first + done) }
+    invariant every done in 0..at - first {
+      shows_pins(lines[4 * done + 2], braid, first + done, traced)
+    }
 
     spec (below, earlier) = (order, lines)
     row = rows[at]
     lines.push(slants(row, '/', '\\'))
     order = order_above(row, order)
-    lines.push(
-      meetings(
-        row,
-        order,
-        left => pins.any(pin => levels[pin] == at and braid.crossings[pin].left == left),
-      )
-    )
+    lines.push(meetings(row, order, left => marks.has((at, left))))
+    prove shows_pins(lines[lines.size - 1], braid, at, traced)
     lines.push(slants(row, '\\', '/'))
     lines.push(
       letters(
@@ -199,6 +208,9 @@ fn slants(row: Row, on_left: u8, on_right: u8) -> Text {
 fn meetings(row: Row, above: [Ribbon], is_marked: fn(Place) -> Bool) -> Text {
   proved require is_side_by_side(row) and above.size == 8
   claim has_meetings(result, row, above)
+  claim every left in 0..8 {
+    has_mark(result, left, row.any(it => it.left == left) and is_marked(left))
+  }
 
   var line = straight_ribbons(row)
   for done, crossing in row {
@@ -207,6 +219,9 @@ fn meetings(row: Row, above: [Ribbon], is_marked: fn(Place) -> Bool) -> Text {
     }
 
     invariant every earlier in row[..done] { names_top(line.cells, earlier, above) }
+    invariant every left in 0..8 {
+      has_mark(line.cells, left, row[..done].any(it => it.left == left) and is_marked(left))
+    }
 
     top = above[if crossing.top_heads is :right { crossing.left } else { crossing.right() }]
 

@@ -217,6 +217,25 @@ spec fn hangs_straight(line: [u8], place: Int) -> Bool {
     and cell(line, 4 * place + 3) == ' '
 }
 
+// ## Marks
+
+// Whether a line has a star, or none, after each copy of the top letter of a crossing at `left`.
+spec fn has_mark(line: [u8], left: Int, is_marked: Bool) -> Bool {
+  (cell(line, 4 * left + 5) == '*') == is_marked
+    and (cell(line, 4 * ((left + 1) % 8) + 1) == '*') == is_marked
+}
+
+// Whether the middle line of a row marks just those of its crossings that pin the traced note.
+spec fn shows_pins(line: [u8], braid: Braid, height: Int, traced: NoteId?) -> Bool {
+  crossings = braid.crossings
+  note = traced else return every left in 0..8 { has_mark(line, left, false) }
+  copies(braid, note) > 1 or every left in 0..8 {
+    has_mark(line, left, any at in 0..crossings.size {
+      is_pin(crossings, at, note) and level(crossings, at) == height and crossings[at].left == left
+    })
+  }
+}
+
 // ## Steps of the proof
 
 // The ribbon that's at a place just below a row, found by following it up from the dancers.

@@ -22,7 +22,7 @@ spec fn leads_to_pin(crossings: [Crossing], place: Int, note: NoteId) -> Bool {
   }
 }
 
-spec fn is_pin(crossings: [Crossing], at: Int, note: NoteId) -> Bool {
+pub spec fn is_pin(crossings: [Crossing], at: Int, note: NoteId) -> Bool {
   0 <= at < crossings.size and would_pin(crossings[..at], crossings[at], note)
 }
 

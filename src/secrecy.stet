@@ -36,8 +36,16 @@ pub fn views_agree(
   claim result
 
   proof secrets.lists_agree(a.secrets, b.secrets, note)
+  prove every each in a.secrets.notes() { views.note_line(a, each) == views.note_line(b, each) }
   var traced_a = traced, traced_b = traced
-  views.show(a, visit, view, edit traced_a) == views.show(b, visit, view, edit traced_b)
+  shown = views.show(a, visit, view, edit traced_a)
+  other = views.show(b, visit, view, edit traced_b)
+  prove if view is :help | :who | :gossip | :stop_tracing { shown == other }
+  prove if view is :notes { shown == other }
+  prove if view is :look(_) { shown == other }
+  prove if view is :trace(_) { shown == other }
+  prove traced_a == traced_b
+  shown == other
     and traced_a == traced_b
     and views.welcome(a, visit) == views.welcome(b, visit)
     and a.news_from(first) == b.news_from(first)

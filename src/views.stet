@@ -107,7 +107,7 @@ fn notes(green: Green) -> Text {
   if lines.is_empty() { "The pole has no secrets. You could `tuck` one.\n" } else { lines.join("") }
 }
 
-fn note_line(green: Green, note: NoteId) -> Text {
+pub fn note_line(green: Green, note: NoteId) -> Text {
   // The number that's shown is the one that src/pin_rules.stet is about.
   claim if green.notes_match() {
     result.bytes
