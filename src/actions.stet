@@ -82,6 +82,12 @@ pub fn relieve_dozers(edit green: Green, now: MonotonicTime) {
 
 spec fn begins_with_name(line: [u8], name: [u8]) -> Bool { (name + [' ']).is_prefix_of(line) }
 
+spec fn speaks_for_no_other(line: Str, player: Str) -> Bool {
+  begins_with_name(line, player)
+    or (any ribbon: Ribbon { begins_with_name(line, villagers.minder(ribbon)) })
+    or line.starts_with("*** ")
+}
+
 pub fn perform(edit green: Green, visit: VisitId, action: Action, now: MonotonicTime)
     fails Refusal {
   // A player changes nobody else's name or ribbon, and keeps their own name.
@@ -111,9 +117,7 @@ pub fn perform(edit green: Green, visit: VisitId, action: Action, now: Monotonic
   // Each announcement begins with the player's own name, a villager's, or the fiddler's stars.
   claim before Green.announce(_, line) {
     if (old green).nobody_shares() and (old green).visitors.row(visit) is some(actor) {
-      begins_with_name(line, actor.name)
-        or (any ribbon: Ribbon { begins_with_name(line, villagers.minder(ribbon)) })
-        or line.starts_with("*** ")
+      speaks_for_no_other(line, actor.name)
     }
   }
 

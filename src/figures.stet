@@ -8,6 +8,15 @@ pub data Progress {
   refusal: Refusal? = none,
 }
 
+// Whether each note that has fallen was freed by a step that undid the crossing on top of it.
+spec fn only_lost_freed_notes(green: Green, before: Green) -> Bool {
+  every note: NoteId {
+    if before.secrets.is_hidden(note) and not green.secrets.is_hidden(note) {
+      any Braid.dance(_, _) returned :undone(fallen, _) { fallen.has(note) }
+    }
+  }
+}
+
 // This fails only if the first step is refused. After that, the steps already taken have to stand.
 pub fn call_figure(
   edit green: Green,
@@ -15,9 +24,53 @@ pub fn call_figure(
   figure: [Request],
   now: MonotonicTime,
 ) -> Progress fails Refusal {
+  // Each step but the last that's taken undoes a crossing, and the last adds one at most.
+  claim before Braid.dance(_, _) {
+    every Braid.dance(_, _) returned outcome { outcome is :undone(_, _) }
+  }
+
+  claim if succeeds {
+    growth = green.braid.crossings.size - (old green).braid.crossings.size
+    result.taken <= figure.size
+      and (growth == -result.taken or (result.taken > 0 and growth == 2 - result.taken))
+  }
+
+  // No step is taken with another player's ribbon.
+  claim before Braid.dance(pole, step) {
+    if (old green).nobody_shares() {
+      every other: VisitId {
+        if other != visit and (old green).visitors.row(other)?.ribbon is some(ribbon) {
+          Int(ribbon) != braid.origin(pole.crossings, step.from)
+        }
+      }
+    }
+  }
+
+  claim before Green.announce(_, line) {
+    if (old green).nobody_shares() and (old green).visitors.row(visit) is some(caller) {
+      speaks_for_no_other(line, caller.name)
+    }
+  }
+
+  // The caller is kept awake, and nobody's name or ribbon changes.
+  claim green.visitors.differs_only_at(old green.visitors, visit)
+  claim (old green).visitors.row(visit) is some(was)
+    and green.visitors.row(visit) == Visitor { ..was, last_action: now }
+
+  claim green.is_as_sound_as(old green)
+  claim only_lost_freed_notes(green, old green)
+
   green.mark_active(visit, now)
+  spec awake = green
   var progress = Progress {}
-  for request in figure {
+  for done, request in figure {
+    invariant identical(green.visitors, awake.visitors)
+    invariant green.is_as_sound_as(old green)
+    invariant only_lost_freed_notes(green, old green)
+    invariant every Braid.dance(_, _) returned outcome { outcome is :undone(_, _) }
+    invariant progress.taken == done
+    invariant green.braid.crossings.size == awake.braid.crossings.size - done
+
     if not advance(edit green, visit, request, edit progress) { break }
   }
 
@@ -41,6 +94,17 @@ fn advance(edit green: Green, visit: VisitId, request: Request, edit progress: P
 // Returns none if the step was only put to another player.
 fn call_step(edit green: Green, visit: VisitId, request: Request, is_first: Bool) -> Outcome?
     fails Refusal {
+  // The draft is kept when a later step is refused, so that step has to leave no trace.
+  claim if fails and not is_first { identical(green, old green) }
+  claim every Braid.dance(_, _) returned outcome { succeeds and result == outcome }
+  claim green.is_as_sound_as(old green) and identical(green.visitors, old green.visitors)
+  claim green.braid.crossings.size - (old green).braid.crossings.size
+    == if succeeds and result is some(outcome) {
+      if outcome is :undone(_, _) { -1 } else { 1 }
+    } else {
+      0
+    }
+
   caller = green.visitor(visit).name
   turn = try ask(edit green, caller, request, is_in_figure: true)
   if is_first { green.announce("{caller} calls a figure.") }

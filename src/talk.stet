@@ -47,6 +47,10 @@ pub fn handle_connection(edit connection: Connection) {
     any arrive(_, arrived, _) returned some(_) { arrived == actor }
   }
 
+  claim before call(_, caller, _) {
+    any arrive(_, arrived, _) returned some(_) { arrived == caller }
+  }
+
   visit = Visit { id: VisitId(Random.bytes(8).le64(0) else panic("there are eight bytes")) }
   var breath = Bucket.full(pace, Clock.monotonic())
   connection.send(views.greeting)
@@ -112,6 +116,8 @@ fn act(edit connection: Connection, visit: VisitId, action: Action) {
 
 // Returns none if the call was refused or couldn't be saved, which the player has then been told.
 fn call(edit connection: Connection, visit: VisitId, figure: [Request]) -> Progress? {
+  claim before actions.call_figure(_, caller, called, _) { caller == visit and called == figure }
+
   database.change(
     rules.no_caller(),
     (green, _) => actions.call_figure(edit green, visit, figure, Clock.monotonic()),
