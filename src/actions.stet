@@ -313,7 +313,7 @@ fn dance(edit green: Green, turn: Turn) -> Outcome fails Refusal {
     }
   }
 
-  claim if succeeds { green.is_as_sound_as(old green) }
+  claim if succeeds { green.is_as_sound_as(old green) } else { identical(green, old green) }
 
   outcome = take_step(edit green, turn.ribbon, turn.move)
   if outcome is :undone(fallen, loosened) {

@@ -60,6 +60,15 @@ pub fn call_figure(
   claim green.is_as_sound_as(old green)
   claim only_lost_freed_notes(green, old green)
 
+  // With this, src/secrecy.stet can compare two runs of the loop.
+  claim replay(old green, visit, figure, now) is some(run)
+    and identical(run.green, green)
+    and if run.progress.taken == 0 and run.progress.refusal is some(refusal) {
+      fails refusal
+    } else {
+      succeeds and result == run.progress
+    }
+
   green.mark_active(visit, now)
   spec awake = green
   var progress = Progress {}
@@ -70,8 +79,13 @@ pub fn call_figure(
     invariant every Braid.dance(_, _) returned outcome { outcome is :undone(_, _) }
     invariant progress.taken == done
     invariant green.braid.crossings.size == awake.braid.crossings.size - done
+    invariant replay(old green, visit, figure[..done], now) is some(run)
+      and identical(run, Run { green, progress, goes_on: true })
 
-    if not advance(edit green, visit, request, edit progress) { break }
+    if not advance(edit green, visit, request, edit progress) {
+      proof stays_stopped(old green, visit, figure, now, done + 1)
+      break
+    }
   }
 
   if progress.taken == 0 and progress.refusal is some(refusal) { fail refusal }
@@ -97,6 +111,10 @@ fn call_step(edit green: Green, visit: VisitId, request: Request, is_first: Bool
   // The draft is kept when a later step is refused, so that step has to leave no trace.
   claim if fails and not is_first { identical(green, old green) }
   claim every Braid.dance(_, _) returned outcome { succeeds and result == outcome }
+  claim every note: NoteId {
+    if green.secrets.is_hidden(note) { (old green).secrets.is_hidden(note) }
+  }
+
   claim green.is_as_sound_as(old green) and identical(green.visitors, old green.visitors)
   claim green.braid.crossings.size - (old green).braid.crossings.size
     == if succeeds and result is some(outcome) {
@@ -109,4 +127,44 @@ fn call_step(edit green: Green, visit: VisitId, request: Request, is_first: Bool
   turn = try ask(edit green, caller, request, is_in_figure: true)
   if is_first { green.announce("{caller} calls a figure.") }
   dance(edit green, turn)
+}
+
+// ## Steps of the proofs
+
+// A figure that's under way.
+type Run { green: Green, progress: Progress, goes_on: Bool }
+
+// The loop in `call_figure`, as a recursion. It's none if a call in it doesn't return.
+spec fn replay(green: Green, visit: VisitId, figure: [Request], now: MonotonicTime) -> Run? {
+  last = figure.last() else return begun(green, visit, now)
+  run = try replay(green, visit, figure[..figure.size - 1], now)
+  if run.goes_on { advanced(run, visit, last) } else { run }
+}
+
+fn begun(green: Green, visit: VisitId, now: MonotonicTime) -> Run? {
+  var awake = copy green
+  awake.mark_active(visit, now)
+  Run { green: awake, progress: Progress {}, goes_on: true }
+}
+
+fn advanced(run: Run, visit: VisitId, request: Request) -> Run? {
+  var green = copy run.green, progress = copy run.progress
+  goes_on = advance(edit green, visit, request, edit progress)
+  Run { green, progress, goes_on }
+}
+
+proof fn stays_stopped(
+  green: Green,
+  visit: VisitId,
+  figure: [Request],
+  now: MonotonicTime,
+  tried: Int,
+) {
+  require 0 <= tried <= figure.size
+  require replay(green, visit, figure[..tried], now) is some(run) and not run.goes_on
+  claim identical(replay(green, visit, figure, now), replay(green, visit, figure[..tried], now))
+
+  if tried < figure.size {
+    stays_stopped(green, visit, figure[..figure.size - 1], now, tried)
+  }
 }

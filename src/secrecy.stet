@@ -22,7 +22,8 @@ pub fn tucks_agree(
   )
 }
 
-// **The two greens look and sound the same,** in every view, the welcome and the news.
+// **The two greens look and sound the same,** in every view, the welcome, what follows a figure
+// and the news.
 pub fn views_agree(
   a: Green,
   b: Green,
@@ -30,6 +31,8 @@ pub fn views_agree(
   visit: VisitId,
   view: View,
   traced: NoteId?,
+  progress: Progress,
+  called: Int,
   first: Int,
 ) -> Bool fails nothing {
   proved require a.differs_only_in_words(b, note)
@@ -48,6 +51,8 @@ pub fn views_agree(
   shown == other
     and traced_a == traced_b
     and views.welcome(a, visit) == views.welcome(b, visit)
+    and views.after_figure(a, visit, traced, progress, called)
+      == views.after_figure(b, visit, traced, progress, called)
     and a.news_from(first) == b.news_from(first)
     and a.has_news(first) == b.has_news(first)
 }
@@ -82,6 +87,24 @@ pub fn actions_agree(
   prove identical(trial_a, a)
   prove identical(trial_b, b)
   proof_only(ending is :done(_) and other is :done(_) and still_agree(a, b, note))
+}
+
+// **Nor does a figure,** which gets as far in both, unless it makes that note fall.
+pub fn figures_agree(
+  edit a: Green,
+  edit b: Green,
+  note: NoteId,
+  visit: VisitId,
+  figure: [Request],
+  now: MonotonicTime,
+) -> ProofOnly<Bool> fails nothing {
+  proved require a.differs_only_in_words(b, note)
+  claim result
+
+  _ = replay_in_both(a, b, note, visit, figure, now)
+  ending = ending_of(() => call_figure(edit a, visit, figure, now))
+  other = ending_of(() => call_figure(edit b, visit, figure, now))
+  proof_only(still_agree(a, b, note) and (ending == other or not a.secrets.is_hidden(note)))
 }
 
 // **Nor does coming or going.**
@@ -202,6 +225,101 @@ fn dance_in_both(
     if fallen.get(1) is some(each) { fall_in_both(edit trial_a, edit trial_b, note, each) }
   }
 
+  prove identical(trial_a, a)
+  prove identical(trial_b, b)
+  endings
+}
+
+fn replay_in_both(
+  a: Green,
+  b: Green,
+  note: NoteId,
+  visit: VisitId,
+  figure: [Request],
+  now: MonotonicTime,
+) -> (Run, Run) {
+  proved require a.differs_only_in_words(b, note)
+  claim identical(replay(a, visit, figure, now), some(result.0))
+  claim identical(replay(b, visit, figure, now), some(result.1))
+  claim runs_agree(result.0, result.1, note)
+
+  var run_a = begun(a, visit, now) else panic("only a proof sees none")
+  var run_b = begun(b, visit, now) else panic("only a proof sees none")
+  for done, request in figure {
+    invariant identical(replay(a, visit, figure[..done], now), some(run_a))
+    invariant identical(replay(b, visit, figure[..done], now), some(run_b))
+    invariant runs_agree(run_a, run_b, note)
+
+    advance_in_both(edit run_a, edit run_b, note, visit, request)
+  }
+
+  (run_a, run_b)
+}
+
+spec fn runs_agree(a: Run, b: Run, note: NoteId) -> Bool {
+  still_agree(a.green, b.green, note)
+    and if a.green.secrets.is_hidden(note) { a.progress == b.progress and a.goes_on == b.goes_on }
+}
+
+fn advance_in_both(edit a: Run, edit b: Run, note: NoteId, visit: VisitId, request: Request) {
+  proved require runs_agree(a, b, note)
+  claim runs_agree(a, b, note)
+  claim identical(
+    some(a),
+    if (old a).goes_on { advanced(old a, visit, request) } else { some(old a) },
+  )
+  claim identical(
+    some(b),
+    if (old b).goes_on { advanced(old b, visit, request) } else { some(old b) },
+  )
+
+  if a.goes_on and a.green.secrets.notes().has(note) {
+    var trial_a = copy a.green, trial_b = copy b.green
+    _ = call_step_in_both(edit trial_a, edit trial_b, note, visit, request, a.progress.taken == 0)
+  }
+
+  if a.goes_on {
+    a = advanced(a, visit, request) else panic("only a proof sees none")
+  }
+
+  if b.goes_on {
+    b = advanced(b, visit, request) else panic("only a proof sees none")
+  }
+}
+
+fn call_step_in_both(
+  edit a: Green,
+  edit b: Green,
+  note: NoteId,
+  visit: VisitId,
+  request: Request,
+  is_first: Bool,
+) -> (Ending<Outcome?>, Ending<Outcome?>) {
+  proved require a.differs_only_in_words(b, note)
+  claim result.0 == result.1
+  claim still_agree(a, b, note)
+
+  var trial_a = copy a, trial_b = copy b
+  endings = (
+    ending_of(() => call_step(edit a, visit, request, is_first)),
+    ending_of(() => call_step(edit b, visit, request, is_first)),
+  )
+
+  // These are the lines of `call_step`, taken by each green in turn.
+  caller = trial_a.visitor(visit).name
+  asked = ending_of(() => ask(edit trial_a, caller, request, is_in_figure: true))
+  other = ending_of(() => ask(edit trial_b, caller, request, is_in_figure: true))
+  prove asked == other and trial_a.differs_only_in_words(trial_b, note)
+  if asked is :done(some(turn)) {
+    if is_first {
+      trial_a.announce("{caller} calls a figure.")
+      trial_b.announce("{caller} calls a figure.")
+    }
+
+    _ = dance_in_both(edit trial_a, edit trial_b, note, turn)
+  }
+
+  prove still_agree(trial_a, trial_b, note)
   prove identical(trial_a, a)
   prove identical(trial_b, b)
   endings
