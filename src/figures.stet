@@ -129,6 +129,34 @@ fn call_step(edit green: Green, visit: VisitId, request: Request, is_first: Bool
   dance(edit green, turn)
 }
 
+// **A figure's step does what the caller's `ask` would,** in all but the news. It's refused in the
+// same way, or leaves the same braid, notes and helpers. The game never calls this proof.
+pub fn step_is_as_asked(
+  edit called: Green,
+  edit asked: Green,
+  visit: VisitId,
+  request: Request,
+  is_first: Bool,
+  now: MonotonicTime,
+) -> ProofOnly<Bool> fails nothing {
+  proved require identical(called.braid, asked.braid)
+    and identical(called.secrets, asked.secrets)
+    and identical(called.visitors, asked.visitors)
+  claim result
+
+  called.mark_active(visit, now)
+  ending = ending_of(() => { _ = call_step(edit called, visit, request, is_first) })
+  other = ending_of(() => perform(edit asked, visit, :ask(request), now))
+  prove ending == other
+  prove identical(called.braid, asked.braid)
+  prove identical(called.secrets, asked.secrets)
+  proof_only(
+    ending == other
+      and identical(called.braid, asked.braid)
+      and identical(called.secrets, asked.secrets)
+  )
+}
+
 // ## Steps of the proofs
 
 // A figure that's under way.
