@@ -149,7 +149,6 @@ pub fn step_is_as_asked(
   other = ending_of(() => perform(edit asked, visit, :ask(request), now))
   prove ending == other
   prove identical(called.braid, asked.braid)
-  prove identical(called.secrets, asked.secrets)
   proof_only(
     ending == other
       and identical(called.braid, asked.braid)

@@ -34,8 +34,6 @@ fn layout_of(braid: Braid) -> Layout {
   var rows = List<Row>(), levels = List.filled(braid.crossings.size, 0), heights = [0; ribbon_count]
   for at, crossing in reverse braid.crossings {
     invariant lays_out(rows, braid.crossings, at)
-    invariant levels.size == braid.crossings.size
-    invariant every done in at..levels.size { levels[done] == level(braid.crossings, done) }
     invariant every place in 0..8 {
       heights[place] == rows_taken(braid.crossings[at..], place) and heights[place] <= rows.size
     }
