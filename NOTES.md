@@ -1,7 +1,9 @@
 # Notes
 
 ## Open questions about the spec
-None.
+- Is `find` meant to pick out an unread note by a word that it uses? Its ticket can be read so, but
+  then anyone could test guesses at a secret, against rule 3. So an unread note is found only by its
+  author's name, even when its author asks, and its words count once it has fallen.
 
 ## What must always hold
 1. A note falls exactly when nothing pins it: never while a crossing lies on it, and at once when
@@ -21,6 +23,9 @@ None.
     one would.
 13. A figure adds at most one crossing, as the last step taken, and never dances for another player.
 14. Nothing else happens between a figure's steps. After a crash, all that it took are there, or none.
+15. `find` shows a note once at most, and just as `notes` or `gossip` would show it now.
+16. An author's name finds every note of theirs that `notes` and `gossip` list.
+17. Finding changes nothing, not even the note that its player is tracing.
 
 ## Other rules
 - Ribbons lie tight against the pole, so a crossing stays where it was laid until it's danced
@@ -41,7 +46,7 @@ None.
   villager who was asked is thanked along with the asker. Past 100, the earliest are "many others".
 - `gossip` has the last 20 notes that fell.
 - A player who hasn't danced, tucked, asked, called or spoken for ten minutes dozes off, and their
-  ribbon goes back to its villager. Looking and tracing don't count.
+  ribbon goes back to its villager. Looking, tracing and finding don't count.
 - Villagers dance unasked only to hide three rumors, when the pole has no notes and the green is
   empty. They have twelve, which then repeat. They chatter when the green has been quiet.
 - The pole holds 200 notes and 1,000 crossings. Once it has that many crossings, the only steps
@@ -84,3 +89,12 @@ None.
 - After a figure, its caller alone gets their `look`, unless the last step taken freed a note, then
   any refusal, and then `The figure stopped after 2 of 3 steps.` if some weren't taken. Like any
   `look`, it comes after all the news so far, and shows what others have done since the figure.
+- `find` takes one word, which is anything without an ASCII space. With none or several, the reply is
+  `Try it like this: find turnips`. It needs no ribbon, and nobody else hears of it.
+- `find` ignores ASCII capitals alone. A word counts where no ASCII letter or digit comes straight
+  before or after it. One that wrapping has cut counts as its pieces, and not as the whole.
+- A note's number, the stars, the quotation marks around it and the thanks aren't searched. Stars and
+  quotation marks that its author typed are.
+- `find` replies with the lines from `notes` and then the readings from `gossip`, each in its usual
+  order, with an empty line before each reading that doesn't begin the reply. With nothing to show,
+  it's `No note fits that.`
