@@ -8,7 +8,15 @@ const max_figure_size = 20
 pub type Command = view(View) | act(Action) | call(figure: List<Request>) | quit
 
 // These only read the green, and only the player sees the reply.
-pub type View = help | who | look(page: Int) | trace(NoteId) | stop_tracing | notes | gossip
+pub type View =
+  | help
+  | who
+  | look(page: Int)
+  | trace(NoteId)
+  | stop_tracing
+  | notes
+  | gossip
+  | find(word: Text)
 
 // These change the green.
 pub type Action =
@@ -37,6 +45,7 @@ pub fn parse(line: Str) -> Command fails Refusal {
     "trace" => :view(parse_trace(rest))
     "notes" => :view(:notes)
     "gossip" => :view(:gossip)
+    "find" => :view(:find(one_word(rest, "find turnips")))
     "say" => :act(:say(some_words(rest, "say Lovely day for it")))
     "take" => :act(:take_ribbon(parse_ribbon(rest, "take, take gold or take G")))
     "tuck" => :act(:tuck(some_words(rest, "tuck Hodge waters the cider")))
@@ -115,6 +124,11 @@ fn some_words(text: Str, example: Str) -> Text fails Refusal {
   text
 }
 
+fn one_word(text: Str, example: Str) -> Text fails Refusal {
+  if text.has(' ') { fail Refusal.usage(example) }
+  some_words(text, example)
+}
+
 expect parse("SAY  Hello there") == :act(:say("Hello there"))
 expect parse("say") fails :usage(_)
 expect parse("waltz") fails :unknown_command
@@ -130,6 +144,8 @@ expect parse(each("look", "look up", "l 1")) == :view(:look(1))
 expect parse(each("look 0", "look -1", "look down")) fails :usage(_)
 expect parse(each("trace 3", "trace #3", "trace 003")) == :view(:trace(NoteId(3)))
 expect parse(each("trace #", "trace ##3", "trace #00", "trace -3", "trace 3 4")) fails :usage(_)
+expect parse("FIND   Hodge's") == :view(:find("Hodge's"))
+expect parse(each("find", "find ", "find my turnips")) fails :usage("find turnips")
 
 expect parse(each("ask H under right", "ask H to go under right"))
   == :act(:ask(Request { dancer: "H", move: Move { pass: :under, neighbor: :on(:right) } }))

@@ -1,7 +1,7 @@
 // The words of every command, and some of none.
 const verbs: List<Text> = [
   "help", "who", "look", "l", "notes", "gossip", "take", "drop", "over", "under", "ask", "quit",
-  "trace", "call", "waltz",
+  "trace", "call", "find", "waltz",
 ]
 
 const endings: List<Text> = [
@@ -57,6 +57,7 @@ fn meaning(line: Str) -> Parsed {
     :act(:dance(move)) => :act(:dance(with_lower_name(move)))
     :act(:ask(request)) => :act(:ask(with_lower_names(request)))
     :call(figure) => :call(figure.map(with_lower_names))
+    :view(:find(word)) => :view(:find(word.lower_ascii()))
     other => other
   })
 }

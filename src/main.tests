@@ -969,3 +969,70 @@ test "a call is one line for a connection's pace" {
     expect Clock.monotonic() - began < 200ms
   })
 }
+
+// Notes #1 and #3 have fallen, a crossing pins #2, and Bob's thumb is on #4. Cy has no ribbon.
+fn with_notes_to_find(scenario: fn()) {
+  with_server(() => {
+    join(["Ann", "Bob"])
+    _ = play("Ann", ["take A", "tuck Bob stole my Turnips!", "drop"])
+    _ = play("Ann", ["take A", "tuck The well is haunted", "over right"]) + hear("Bob")
+    _ = play("Bob", ["take G", "tuck Hodge's goat cannot abide turnips", "over right", "over left"])
+    _ = send("Bob", "tuck I hate May")
+    join(["Cy"])
+    _ = hear("Ann") + hear("Bob")
+    scenario()
+  })
+}
+
+const nothing_found: Text = "No note fits that.\n"
+const line_2: Text = "Ann's note #2 is pinned by 1 crossing.\n"
+const line_4: Text = "Bob's note #4 is pinned by only a thumb.\n"
+
+const reading_1: Text = """
+  *** Ann's note #1 reads:
+  ***   "Bob stole my Turnips!"
+  *** It slipped out before anyone had buried it.
+
+  """
+
+const reading_2: Text = """
+  *** Ann's note #2 reads:
+  ***   "The well is haunted"
+  *** Freed by Cy and Barnaby.
+
+  """
+
+test "a whole name finds its owner's notes, and nobody else hears of it" {
+  with_notes_to_find(() => {
+    expect send("Cy", "help").contains("`find Ann`")
+    expect send("Cy", "FIND ann") == "{line_2}\n{reading_1}"
+    expect send("Cy", "find Bob").starts_with("{line_4}\n")
+    expect send("Cy", "find An") == nothing_found
+    expect hear("Ann") + hear("Bob") == ""
+  })
+}
+
+test "a freed note is found by its author, and not by its helpers" {
+  with_notes_to_find(() => {
+    expect send("Cy", "ask B under A").ends_with(reading_2)
+    expect send("Cy", "find Ann") == "{reading_1}\n{reading_2}"
+    for name in ["Cy", "Barnaby"] { expect send("Cy", "find {name}") == nothing_found }
+  })
+}
+
+test "finding takes one word, leaves a trace as it was, and keeps nobody awake" {
+  with_notes_to_find(() => {
+    seen = send("Cy", "trace 2")
+    for line in ["find", "find my turnips"] {
+      expect send("Cy", line) == "Try it like this: find turnips\n"
+    }
+
+    _ = send("Cy", "find Bob")
+    expect marks(seen) == 1 and send("Cy", "look") == seen
+
+    wait(9m)
+    _ = send("Ann", "find Ann")
+    wait(2m)
+    expect hear("Ann").contains("Ann has dozed off.")
+  })
+}

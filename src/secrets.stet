@@ -37,6 +37,10 @@ fn Secrets.secret(self, note: NoteId) -> Secret {
   @hidden.get(note) else panic("every note in the braid has a secret")
 }
 
+pub fn Secrets.is_by(self, note: NoteId, name: Str) -> Bool {
+  names.same(@secret(note).author, name)
+}
+
 // As in "Ann's note #3".
 pub fn Secrets.title(self, note: NoteId) -> Text { @secret(note).title(note) }
 

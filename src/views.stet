@@ -7,6 +7,7 @@ import ./names
 import ./picture
 import ./refusal { Refusal }
 import ./ring { ribbon_count }
+import ./search
 
 pub const greeting: Text = """
   ~~~ SECRETS IN THE MAYPOLE ~~~
@@ -27,6 +28,7 @@ const help: Text = """
   notes                see whose notes are hidden, and how deep
   trace NUMBER         mark what pins a note as you look: `trace 3`, `trace off`
   gossip               hear the last notes that fell
+  find NAME            pick out someone's notes, hidden or fallen: `find Ann`
   who                  see who is here
   say WORDS            talk to the green
   quit                 go home
@@ -75,6 +77,7 @@ pub fn show(green: Green, visit: VisitId, view: View, edit traced: NoteId?) -> T
     }
     :notes => notes(green)
     :gossip => gossip(green)
+    :find(word) => find(green, word)
   }
 }
 
@@ -133,6 +136,18 @@ spec fn pins_in_words(pins: Int) -> [u8] {
 fn gossip(green: Green) -> Text {
   readings = green.secrets.readings()
   if readings.is_empty() { "No note has fallen yet.\n" } else { "{readings.join("\n\n")}\n" }
+}
+
+fn find(green: Green, word: Str) -> Text {
+  unread = green.secrets.notes().filter(note => green.secrets.is_by(note, word))
+  fallen = green.secrets.readings().filter(reading => search.is_by(reading, word))
+  if unread.is_empty() and fallen.is_empty() { return "No note fits that.\n" }
+
+  lines = unread.map(note => note_line(green, note)).join("")
+  if fallen.is_empty() { return lines }
+
+  gap = if unread.is_empty() { "" } else { "\n" }
+  "{lines}{gap}{fallen.join("\n\n")}\n"
 }
 
 fn look(green: Green, visit: VisitId, page: Int, traced: NoteId?) -> Text {
