@@ -510,7 +510,7 @@ fn day_with(secret: Str) -> Text {
     heard += play("Bob", ["Ann", "Bob", "drop", "tuck mine", "take A", "take", "take"])
     prying = [
       "help", "who", "look", "look 2", "notes", "gossip", "read 1", "over Edith", "ask", "trace 1",
-      "trace 2",
+      "trace 2", "find Ann", "find turnips", "find z", "find Bob", "find é",
     ]
     heard += play("Bob", prying + ["say turnips", "tuck turnips", "drop", "ask Ann over left"])
     heard += play("Ann", prying + ["tuck {secret}", "over right", "over right", "over left"])
@@ -1002,11 +1002,18 @@ const reading_2: Text = """
 
   """
 
+const reading_3: Text = """
+  *** Bob's note #3 reads:
+  ***   "Hodge's goat cannot abide turnips"
+  *** Freed by Bob.
+
+  """
+
 test "a whole name finds its owner's notes, and nobody else hears of it" {
   with_notes_to_find(() => {
     expect send("Cy", "help").contains("`find Ann`")
     expect send("Cy", "FIND ann") == "{line_2}\n{reading_1}"
-    expect send("Cy", "find Bob").starts_with("{line_4}\n")
+    expect send("Cy", "find Bob") == "{line_4}\n{reading_1}\n{reading_3}"
     expect send("Cy", "find An") == nothing_found
     expect hear("Ann") + hear("Bob") == ""
   })
@@ -1034,5 +1041,72 @@ test "finding takes one word, leaves a trace as it was, and keeps nobody awake" 
     _ = send("Ann", "find Ann")
     wait(2m)
     expect hear("Ann").contains("Ann has dozed off.")
+  })
+}
+
+test "a whole word finds the fallen notes that use it, and the game's own wording finds none" {
+  with_notes_to_find(() => {
+    expect send("Cy", "help").contains("`find turnips`")
+    expect send("Cy", "find turnips") == "{reading_1}\n{reading_3}"
+    for word in ["Hodge", "hodge's"] { expect send("Cy", "find {word}") == reading_3 }
+    for word in ["turnip", "reads", "slipped", "pinned", "1", "\"", "***", "Ann's", "\"Bob"] {
+      expect send("Cy", "find {word}") == nothing_found
+    }
+
+    expect hear("Ann") + hear("Bob") == ""
+  })
+}
+
+test "a note's words find it only once it has fallen, even for its author" {
+  with_notes_to_find(() => {
+    for player in ["Ann", "Bob", "Cy"] {
+      for word in ["haunted", "May"] { expect send(player, "find {word}") == nothing_found }
+    }
+
+    _ = send("Cy", "ask B under A")
+    expect send("Cy", "find haunted") == reading_2
+  })
+}
+
+test "a wrapped note is found by any row, and is shown once if both its author and a word fit" {
+  reading_5 = """
+    *** Ann's note #5 reads:
+    ***   "Ann saw the miller and the baker row across the pond at midnight with a
+    ***    stolen cheese"
+    *** It slipped out before anyone had buried it.
+
+    """
+  words = "Ann saw the miller and the baker row across the pond at midnight with a stolen cheese"
+  with_notes_to_find(() => {
+    _ = play("Ann", ["tuck {words}", "drop"]) + hear("Cy")
+    expect send("Cy", "find cheese") == reading_5
+    expect send("Cy", "find Ann") == "{line_2}\n{reading_1}\n{reading_5}"
+    expect send("Cy", "find ***") == nothing_found
+  })
+}
+
+test "notes and gossip are there to be found after a crash" {
+  reading_4 = """
+    *** Bob's note #4 reads:
+    ***   "I hate May"
+    *** It slipped out before anyone had buried it.
+
+    """
+  with_notes_to_find(() => {
+    power_loss()
+    start([])
+    join(["Dee"])
+    expect send("Dee", "find Ann") == "{line_2}\n{reading_1}"
+    expect send("Dee", "find Bob") == "{reading_1}\n{reading_3}\n{reading_4}"
+  })
+}
+
+test "a note that has left gossip isn't found" {
+  with_notes_to_find(() => {
+    _ = send("Bob", "drop")
+    for _ in 0..19 { _ = play("Bob", ["take G", "tuck Nothing much", "drop"]) }
+    _ = hear("Cy")
+    expect send("Cy", "find turnips") == nothing_found
+    expect send("Cy", "find Ann") == line_2
   })
 }

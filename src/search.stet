@@ -1,10 +1,34 @@
 // Which readings `find` picks out. A fallen note is saved only as the text that was read aloud.
+import ./wrapping
+
+pub fn fits(reading: Str, word: Str) -> Bool {
+  is_by(reading, word) or wrapping.quoted_rows(reading).any(row => has_word(row, word))
+}
 
 // A name has no spaces, so it can only match the whole of the author's.
-pub fn is_by(reading: Str, name: Str) -> Bool {
+fn is_by(reading: Str, name: Str) -> Bool {
   heading = "*** {name}'s note #"
   reading.bytes.first_items(heading.size).equals_no_case_ascii(heading)
 }
 
+fn has_word(row: [u8], word: [u8]) -> Bool {
+  for start in 0..row.size - word.size + 1 {
+    end = start + word.size
+    stands_alone =
+      not is_letter_or_digit(row.get(start - 1)) and not is_letter_or_digit(row.get(end))
+    if stands_alone and row[start..end].equals_no_case_ascii(word) { return true }
+  }
+
+  false
+}
+
+fn is_letter_or_digit(neighbor: u8?) -> Bool {
+  neighbor is some(byte) and (byte.is_letter() or byte.is_digit())
+}
+
 expect is_by("*** Ann's note #1 reads:", each("Ann", "aNN"))
 expect not is_by("*** Ann's note #1 reads:", each("An", "nn", "Anne", "Ann's", "note", "***"))
+expect has_word("Hodge's 2nd café", each("hodge", "HODGE'S", "s", "2ND", "caf", "CAFé"))
+expect not has_word("Hodge's 2nd café", each("odge", "Hodge'", "'s", "2", "nd", "é", "cafÉ"))
+expect has_word("aha-ha-ha", "ha-ha")
+expect not has_word(each("", "turn"), "turnip")

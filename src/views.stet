@@ -29,6 +29,7 @@ const help: Text = """
   trace NUMBER         mark what pins a note as you look: `trace 3`, `trace off`
   gossip               hear the last notes that fell
   find NAME            pick out someone's notes, hidden or fallen: `find Ann`
+  find WORD            pick out the fallen notes that use it: `find turnips`
   who                  see who is here
   say WORDS            talk to the green
   quit                 go home
@@ -139,8 +140,9 @@ fn gossip(green: Green) -> Text {
 }
 
 fn find(green: Green, word: Str) -> Text {
+  // If an unread note's words counted, anyone could test guesses at its secret.
   unread = green.secrets.notes().filter(note => green.secrets.is_by(note, word))
-  fallen = green.secrets.readings().filter(reading => search.is_by(reading, word))
+  fallen = green.secrets.readings().filter(reading => search.fits(reading, word))
   if unread.is_empty() and fallen.is_empty() { return "No note fits that.\n" }
 
   lines = unread.map(note => note_line(green, note)).join("")

@@ -39,6 +39,13 @@ pub fn saved_reading(reading: Str) -> Text {
   lines.join("\n")
 }
 
+// Returns what the author typed in each row of a reading's quotation.
+pub fn quoted_rows(reading: Str) -> List<Str> {
+  // Neither the heading nor the thanks has a quotation mark, so the outermost two are the game's.
+  after_opening = reading.cut('"').1 else panic("every reading has a quotation")
+  after_opening.cut_last('"').0.split_text("\n***    ").list()
+}
+
 // The first row begins with `head`, and each later one with `indent`.
 fn rows(head: Str, text: Str, indent: Str) -> List<Text> {
   proved require indent.size <= 75  // This leaves room for any character.
