@@ -1,3 +1,5 @@
+import ./search
+
 test "a crowd of helpers is thanked by its latest names" {
   var secrets = Secrets.new()
   note = secrets.hide("Ann", "boo")
@@ -28,4 +30,13 @@ test "gossip that was saved with its quotation on one line is shown in rows" {
   var secrets = Secrets.new()
   secrets.gossip.insert(0, "{heading}\n***   \"hi{" ".repeat(71)}*** Bob's note\"\n{thanks}")
   expect secrets.readings() == ["{heading}\n***   \"hi\n***    *** Bob's note\"\n{thanks}"]
+}
+
+test "gossip that was saved with its quotation on one line is searched in its rows" {
+  first = "x".repeat(72)
+  var secrets = Secrets.new()
+  secrets.gossip.insert(0, "*** Ann's note #1 reads:\n***   \"{first}tail\"\n*** Freed by Bob.")
+  [reading] = secrets.readings() else panic("not one reading")
+  for word in ["Ann", first, "tail"] { expect search.fits(reading, word) }
+  for word in ["Bob", "{first}tail"] { expect not search.fits(reading, word) }
 }

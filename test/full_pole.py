@@ -63,6 +63,9 @@ try:
     assert "garland" in heard and "#1 under A" in heard, heard
     assert f"note #1 is pinned by {CROSSINGS:,} crossings" in heard, heard
 
+    heard = Player().play(["find secret", f"find player{1:010}"])
+    assert f"No note fits that.\nPlayer{1:010}'s note #1 is pinned by 1,000" in heard, heard
+
     server.kill()
     server.wait()
     server = start()
@@ -81,6 +84,9 @@ try:
     heard = Player().play(["look", "notes", "gossip"])
     assert "The pole has no secrets" in heard and "and many others" in heard, heard
     assert "~\n  A   B   C   D   E   F   G   H\n" in heard and "\\" not in heard, heard
+
+    heard = Player().play(["find secret"])
+    assert all(heard.count(quotation(number)) == 1 for number in range(20)), heard
 
     for watcher in crowd:
         heard = watcher.play([])
