@@ -1,7 +1,11 @@
 // Which readings `find` picks out. A fallen note is saved only as the text that was read aloud.
 import ./wrapping
 
-pub fn fits(reading: Str, word: Str) -> Bool {
+pub fn fitting(readings: [Text], word: Str) -> List<Text> {
+  readings.filter(reading => fits(reading, word))
+}
+
+fn fits(reading: Str, word: Str) -> Bool {
   is_by(reading, word) or wrapping.quoted_rows(reading).any(row => has_word(row, word))
 }
 

@@ -47,6 +47,8 @@ pub fn views_agree(
   prove if view is :notes { shown == other }
   prove if view is :look(_) { shown == other }
   prove if view is :trace(_) { shown == other }
+  proof if view is :find(word) { secrets.finds_agree(a.secrets, b.secrets, note, word) }
+  prove if view is :find(_) { shown == other }
   prove traced_a == traced_b
   shown == other
     and traced_a == traced_b

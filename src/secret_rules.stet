@@ -87,6 +87,13 @@ pub proof fn lists_agree(a: Secrets, b: Secrets, note: NoteId) {
   same_members_sorted(a.notes(), b.notes(), (x, y) => x < y)
 }
 
+pub proof fn finds_agree(a: Secrets, b: Secrets, note: NoteId, name: Str) {
+  require a.differs_only_in_words(b, note)
+  claim a.notes_by(name) == b.notes_by(name)
+
+  same_members_sorted(a.notes_by(name), b.notes_by(name), (x, y) => x < y)
+}
+
 pub proof fn credits_agree(
   a: Secrets,
   b: Secrets,

@@ -37,8 +37,14 @@ fn Secrets.secret(self, note: NoteId) -> Secret {
   @hidden.get(note) else panic("every note in the braid has a secret")
 }
 
-pub fn Secrets.is_by(self, note: NoteId, name: Str) -> Bool {
-  names.same(@secret(note).author, name)
+pub fn Secrets.notes_by(self, name: Str) -> List<NoteId> {
+  claim every note: NoteId {
+    result.has(note) == (@author(note) is some(author) and author.equals_no_case_ascii(name))
+  }
+
+  claim result.strictly_sorted((a, b) => a < b)
+
+  @notes().filter(note => names.same(@secret(note).author, name))
 }
 
 // As in "Ann's note #3".

@@ -37,6 +37,6 @@ test "gossip that was saved with its quotation on one line is searched in its ro
   var secrets = Secrets.new()
   secrets.gossip.insert(0, "*** Ann's note #1 reads:\n***   \"{first}tail\"\n*** Freed by Bob.")
   [reading] = secrets.readings() else panic("not one reading")
-  for word in ["Ann", first, "tail"] { expect search.fits(reading, word) }
-  for word in ["Bob", "{first}tail"] { expect not search.fits(reading, word) }
+  for word in ["Ann", first, "tail"] { expect search.fitting([reading], word) == [reading] }
+  for word in ["Bob", "{first}tail"] { expect search.fitting([reading], word).is_empty() }
 }

@@ -60,6 +60,8 @@ pub fn welcome(green: Green, visit: VisitId) -> Text {
 
 // `traced` is the note that this player last chose to trace, and may have fallen since.
 pub fn show(green: Green, visit: VisitId, view: View, edit traced: NoteId?) -> Text {
+  claim view is :trace(_) | :stop_tracing or traced == old traced
+
   match view {
     :help => help
     :who => who(green)
@@ -141,15 +143,17 @@ fn gossip(green: Green) -> Text {
 
 fn find(green: Green, word: Str) -> Text {
   // If an unread note's words counted, anyone could test guesses at its secret.
-  unread = green.secrets.notes().filter(note => green.secrets.is_by(note, word))
-  fallen = green.secrets.readings().filter(reading => search.fits(reading, word))
-  if unread.is_empty() and fallen.is_empty() { return "No note fits that.\n" }
+  lines = green.secrets.notes_by(word).map(note => note_line(green, note))
+  findings(lines, search.fitting(green.secrets.readings(), word))
+}
 
-  lines = unread.map(note => note_line(green, note)).join("")
-  if fallen.is_empty() { return lines }
+fn findings(lines: [Text], readings: [Text]) -> Text {
+  if readings.is_empty() {
+    return if lines.is_empty() { "No note fits that.\n" } else { lines.join("") }
+  }
 
-  gap = if unread.is_empty() { "" } else { "\n" }
-  "{lines}{gap}{fallen.join("\n\n")}\n"
+  gap = if lines.is_empty() { "" } else { "\n" }
+  "{lines.join("")}{gap}{readings.join("\n\n")}\n"
 }
 
 fn look(green: Green, visit: VisitId, page: Int, traced: NoteId?) -> Text {
