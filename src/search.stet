@@ -1,7 +1,19 @@
 // Which readings `find` picks out. A fallen note is saved only as the text that was read aloud.
+part search_rules
+
 import ./wrapping
 
 pub fn fitting(readings: [Text], word: Str) -> List<Text> {
+  // No reading is altered, repeated or made up.
+  claim every reading in result { result.count_of(reading) == readings.count_of(reading) }
+
+  // An author's name misses none of their readings.
+  claim every reading in readings {
+    every author: Text {
+      if author.equals_no_case_ascii(word) and is_headed_by(reading, author) { result.has(reading) }
+    }
+  }
+
   readings.filter(reading => fits(reading, word))
 }
 
@@ -11,12 +23,20 @@ fn fits(reading: Str, word: Str) -> Bool {
 
 // A name has no spaces, so it can only match the whole of the author's.
 fn is_by(reading: Str, name: Str) -> Bool {
+  claim every author: Text {
+    if author.equals_no_case_ascii(name) and is_headed_by(reading, author) { result }
+  }
+
   heading = "*** {name}'s note #"
   reading.bytes.first_items(heading.size).equals_no_case_ascii(heading)
 }
 
 fn has_word(row: [u8], word: [u8]) -> Bool {
+  claim result == any start in 0..=row.size { is_word_at(row, word, start) }
+
   for start in 0..row.size - word.size + 1 {
+    invariant every earlier in 0..start { not is_word_at(row, word, earlier) }
+
     end = start + word.size
     stands_alone =
       not is_letter_or_digit(row.get(start - 1)) and not is_letter_or_digit(row.get(end))
