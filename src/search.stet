@@ -35,8 +35,6 @@ fn has_word(row: [u8], word: [u8]) -> Bool {
   claim result == any start in 0..=row.size { is_word_at(row, word, start) }
 
   for start in 0..row.size - word.size + 1 {
-    invariant every earlier in 0..start { not is_word_at(row, word, earlier) }
-
     end = start + word.size
     stands_alone =
       not is_letter_or_digit(row.get(start - 1)) and not is_letter_or_digit(row.get(end))
