@@ -38,3 +38,41 @@ I also saw these three, which the owner has already accepted:
 - Bob reads Ann's fresh note before she dances, by typing `ask B over A` twice.
 - Nobody else can undo a crossing of two players' ribbons while they hold them.
 - Once Ann has left, a stranger can tuck a note as `ANN`. `find Ann` now lists it among her own.
+
+## 2027-01-06, at 1b7ba63: no bug found in a second review
+
+This looked where the review above didn't. Tried on the built server:
+- **Older saves.** 36 poles saved by builds of 3c02b23, df85db8 and fdfffce, two of them from before
+  wrapping, with long secrets full of quotation marks, stars and padding. `notes`, `gossip`, `look` and
+  `find` gave just what they give after the same play on today's build.
+- **A full or failing disk,** by a limit on file size and by 18 patterns of injected write and sync
+  errors. Every announced step was kept, and none that got `nothing happened`. While no write worked,
+  players could still arrive, talk and use `notes`, and the server could start. A departure that drops a
+  note waited until there was room.
+- **Stopping while busy.** 240 kills and 60 shutdowns amid 130,000 steps, and 100 more kills just after
+  starting. No announced step was lost, and no figure of 20 steps was kept in part.
+- **The picture.** 4,180 pages, over 5,124 random figures, read back and compared with a separate model:
+  each crossing's page, row, ribbons and top letter, the corners and their numbers, which crossings
+  are marked, and where `YOU` stands. Also eight dancers with the longest names.
+- **Slow readers,** during 11,250 long remarks. A prompt reader heard them all in order, and one who
+  paused was told of the gap. One who never read was cut off after a minute, and their note fell.
+- **Odd clients.** A line sent a byte at a time with news in between, a 500-byte line split between CR
+  and LF, pasting and hanging up, a connection that goes dead, joined emoji, names such as `to` and
+  `ribbon`, and names and lines that look like HTTP, such as `POST` and `TRACE 1`.
+
+Not tried: a file system that's really full, a real power cut, and backups.
+
+### For the owner to decide
+None of these breaks a written rule. The three points above are still open too.
+1. **A player whose network drops can't use their own name for about 17 minutes.** Ann typed `take A`
+   and `tuck lost wifi`, and then her end ignored every packet. Each time she connected again, she got
+   `That name already means someone or something here.` Her old self kept the ribbon until it dozed off
+   at 11 minutes, which spilled the note, and wandered off at 17. Another name works meanwhile. Should a
+   dead connection be let go sooner?
+2. **Hanging up after a long paste can spill a secret that the paste would have buried.** Di sent
+   `take`, `tuck paste`, 35 lines of `who` and `over right`, and closed at once without reading. The step,
+   which came after the burst of 30, was never taken, and the note was read aloud. It was buried when
+   the paste was short, or when the client waited for its replies.
+3. **The picture can be wider than 80 columns.** With a note under all eight thumbs, the numbers in the
+   margin make a line of 129 columns, which such a terminal breaks. The line for `take` in `help` has 81.
+   Neither has a player's words, so nothing can be forged this way.
