@@ -1,8 +1,8 @@
 // These tests run the real main on a simulated network, disk and clock.
 import tasks
 import server/scenarios {
-  checkpoint, close, move_clock, power_loss, set_disk_fault, start, wait, send_sigterm, write_bytes,
-  write_bytes_until,
+  checkpoint, close, kill, move_clock, power_loss, set_disk_fault, start, wait, send_sigterm,
+  write_bytes, write_bytes_until,
 }
 import ./phrases { Phrase }
 import ./villagers
@@ -1101,12 +1101,57 @@ test "notes and gossip are there to be found after a crash" {
   })
 }
 
-test "a note that has left gossip isn't found" {
-  with_notes_to_find(() => {
-    _ = send("Bob", "drop")
-    for _ in 0..19 { _ = play("Bob", ["take G", "tuck Nothing much", "drop"]) }
+test "a note is found after one figure has pushed it out of gossip" {
+  reading = """
+    *** Di's note #23 reads:
+    ***   "I ate the pie"
+    *** Freed by Cy and Barnaby.
+
+    """
+  with_server(() => {
+    join(["Ann", "Bob", "Cy", "Di"])
+    _ = send("Ann", "take A") + send("Bob", "take B")
+    for round in 0..11 {
+      _ = send("Ann", "tuck turnips") + send("Bob", "tuck swedes")
+      _ = send("Ann", if round % 2 == 0 { "over right" } else { "under left" })
+    }
+
+    _ = send("Ann", "quit") + play("Di", ["take A", "tuck I ate the pie"])
+    _ = send("Bob", "tuck swedes") + play("Di", ["under left", "quit"]) + send("Bob", "quit")
     _ = hear("Cy")
-    expect send("Cy", "find turnips") == nothing_found
-    expect send("Cy", "find Ann") == line_2
+    figure = List.filled(6, "B over A, A over B").join(", ")
+    expect send("Cy", "call {figure}").count("A note flutters down!") == 24
+
+    gossip = send("Cy", "gossip")
+    expect gossip.count(" reads:") == 20 and not gossip.contains("Di's")
+    for word in ["Di", "pie"] { expect send("Cy", "find {word}") == reading }
+  })
+}
+
+// The readings of notes that were each tucked and then dropped.
+fn slipped(author: Str, words: Str, first: Int, last: Int) -> Text {
+  ending = "***   \"{words}\"\n*** It slipped out before anyone had buried it.\n"
+  List
+    .filled_by(last - first + 1, i => "*** {author}'s note #{first + i} reads:\n{ending}")
+    .join("\n")
+}
+
+test "the last 200 notes to fall are found, after a crash too, and gossip has the last 20" {
+  round = ["take G", "tuck Nothing much", "drop"]
+  with_server(() => {
+    _ = play("Ann", ["Ann", "take A", "tuck turnips", "drop", "quit"]) + send("Bob", "Bob")
+    for _ in 0..199 { _ = play("Bob", round) }
+    for _ in 0..2 {
+      expect play("Bob", ["find Ann", "find turnips"]) == slipped("Ann", "turnips", 1, 1).repeat(2)
+      kill()
+      start([])
+      close("Bob")
+      join(["Bob"])
+    }
+
+    _ = play("Bob", round)
+    expect play("Bob", ["find Ann", "find turnips"]) == nothing_found.repeat(2)
+    expect send("Bob", "find Bob") == slipped("Bob", "Nothing much", 2, 201)
+    expect send("Bob", "gossip") == slipped("Bob", "Nothing much", 182, 201)
   })
 }
