@@ -108,6 +108,14 @@ pub fn Secrets.read_aloud(edit self, note: NoteId) -> Text {
   claim @hidden.differs_only_at(old @hidden, note)
   claim (old @hidden).row(note) is some(secret) and secret.is_told_by(result)
 
+  // The reading is kept as the latest, and so are the 199 before it.
+  claim @fallen_count == old @fallen_count + 1 and @gossip.row(old @fallen_count) == result
+  claim every earlier: Int {
+    if @fallen_count - 200 <= earlier < old @fallen_count {
+      @gossip.row(earlier) == (old @gossip).row(earlier)
+    }
+  }
+
   reading = @secret(note).reading(note)
   @hidden.remove(note)
   @gossip.insert(@fallen_count, reading)

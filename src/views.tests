@@ -33,3 +33,43 @@ test "the name that begins under each ribbon is the one that finds it, and there
     expect green.find_ribbon(name) == green.braid.ribbon_at(place)
   }
 }
+
+type Author = ann | anne | bob
+type Batch = Int where 0 <= it <= 100
+
+// One author tucks some notes, and then some of those on the pole fall.
+type Spell { author: Author, tucked: Batch, freed: Batch, is_newest_first: Bool }
+type History = List<Spell> where it.size <= 6
+
+// Returns the notes that a reply names, in order.
+fn notes_named(reply: Str) -> List<NoteId> {
+  reply.words().filter_map(word => word.strip_prefix("#")?.to_int()).map(number => NoteId(number))
+}
+
+test "a name finds its author's notes that are unread or among the last 200 to fall" (
+  history: History,
+) {
+  // This brings every history near the limit.
+  opening = List.filled(2, Spell { author: :ann, tucked: 100, freed: 95, is_newest_first: true })
+  var green = Green.new(), authors = Map<NoteId, Author>()
+  var unread = List<NoteId>(), fallen = List<NoteId>()
+  for spell in opening + history {
+    for _ in 0..min(spell.tucked, 200 - unread.size) {
+      note = green.secrets.hide(spell.author.name, "boo")
+      authors[note] = spell.author
+      unread.push(note)
+    }
+
+    for _ in 0..min(spell.freed, unread.size) {
+      note = unread.remove(if spell.is_newest_first { unread.size - 1 } else { 0 })
+      _ = green.secrets.read_aloud(note)
+      fallen.push(note)
+    }
+  }
+
+  expect notes_named(gossip(green)) == fallen.last_items(20)
+  for author in Author.all {
+    expect notes_named(find(green, author.name))
+      == (unread + fallen.last_items(200)).filter(note => authors[note] == author)
+  }
+}
