@@ -1,9 +1,7 @@
 # Notes
 
 ## Open questions about the spec
-- Is `find` meant to pick out an unread note by a word that it uses? Its ticket can be read so, but
-  then anyone could test guesses at a secret, against rule 3. So an unread note is found only by its
-  author's name, even when its author asks, and its words count once it has fallen.
+None.
 
 ## What must always hold
 1. A note falls exactly when nothing pins it: never while a crossing lies on it, and at once when
@@ -23,9 +21,10 @@
     one would.
 13. A figure adds at most one crossing, as the last step taken, and never dances for another player.
 14. Nothing else happens between a figure's steps. After a crash, all that it took are there, or none.
-15. `find` shows a note once at most, and just as `notes` or `gossip` would show it now.
-16. An author's name finds every note of theirs that `notes` and `gossip` list.
+15. `find` shows a note once at most, and just as `notes` would show it now, or as it was read aloud.
+16. An author's name finds every note of theirs that's unread or among the last 200 to fall.
 17. Finding changes nothing, not even the note that its player is tracing.
+18. Only its author's name finds an unread note, whoever asks.
 
 ## Other rules
 - Ribbons lie tight against the pole, so a crossing stays where it was laid until it's danced
@@ -44,7 +43,7 @@
 - Everyone can see who hid a note. Its author can't read it again, or take it back, except by dancing.
 - A note's helpers are all who undid a crossing that pinned it, even a twist of their own. A
   villager who was asked is thanked along with the asker. Past 100, the earliest are "many others".
-- `gossip` has the last 20 notes that fell.
+- A pole that was saved when only 20 readings were kept has just those, until more notes fall.
 - A player who hasn't danced, tucked, asked, called or spoken for ten minutes dozes off, and their
   ribbon goes back to its villager. Looking, tracing and finding don't count.
 - Villagers dance unasked only to hide three rumors, when the pole has no notes and the green is
@@ -95,6 +94,6 @@
   before or after it. One that wrapping has cut counts as its pieces, and not as the whole.
 - A note's number, the stars, the quotation marks around it and the thanks aren't searched. Stars and
   quotation marks that its author typed are.
-- `find` replies with the lines from `notes` and then the readings from `gossip`, each in its usual
-  order, with an empty line before each reading that doesn't begin the reply. With nothing to show,
-  it's `No note fits that.`
+- `find` replies with the lines from `notes` in their usual order, and then the readings in the order
+  they fell, with an empty line before each reading that doesn't begin the reply. With nothing to
+  show, it's `No note fits that.`

@@ -1153,5 +1153,6 @@ test "the last 200 notes to fall are found, after a crash too, and gossip has th
     expect play("Bob", ["find Ann", "find turnips"]) == nothing_found.repeat(2)
     expect send("Bob", "find Bob") == slipped("Bob", "Nothing much", 2, 201)
     expect send("Bob", "gossip") == slipped("Bob", "Nothing much", 182, 201)
+    for reach in ["last 20 notes", "last 200 notes"] { expect send("Bob", "help").contains(reach) }
   })
 }

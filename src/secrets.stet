@@ -9,7 +9,7 @@ import ./wrapping
 
 pub const max_hidden = 200
 const max_helpers = 100  // Those who helped longest ago are thanked as "many others".
-const max_gossip = 20
+const max_readings = 200
 
 type Secret { author: Text, words: Text, helpers: List<Text> = [], has_more_helpers: Bool = false }
 pub Secret is store.Row
@@ -119,7 +119,7 @@ pub fn Secrets.read_aloud(edit self, note: NoteId) -> Text {
   reading = @secret(note).reading(note)
   @hidden.remove(note)
   @gossip.insert(@fallen_count, reading)
-  @gossip.remove(@fallen_count - max_gossip)
+  @gossip.remove(@fallen_count - max_readings)
   @fallen_count += 1
   reading
 }
@@ -138,7 +138,7 @@ fn Secret.reading(self, note: NoteId) -> Text {
   "*** {@title(note)} reads:\n{wrapping.quotation(@words)}\n*** {thanks}"
 }
 
-// An older server saved its readings unwrapped.
-pub fn Secrets.readings(self) -> List<Text> {
-  @gossip.all().values().map(reading => wrapping.saved_reading(reading))
+// Returns the latest readings, in the order they fell. An older server saved them unwrapped.
+pub fn Secrets.readings(self, count: Size = max_readings) -> List<Text> {
+  @gossip.all().values().last_items(count).map(reading => wrapping.saved_reading(reading))
 }

@@ -11,15 +11,32 @@ test "a crowd of helpers is thanked by its latest names" {
   expect reading.ends_with(", P99, P100 and many others.")
 }
 
-test "a full pole takes another note once one has fallen, and only recent gossip is kept" {
+test "a full pole takes another note once one has fallen, and only 200 readings are kept" {
   var secrets = Secrets.new()
   for number in 1..=max_hidden { _ = secrets.hide("Ann", "secret {number}") }
   expect secrets.hide("Ann", "one more") fails :too_many_notes
 
   for note in reverse secrets.notes() { _ = secrets.read_aloud(note) }
   expect secrets.hide("Ann", "one more") == NoteId(max_hidden + 1)
-  expect secrets.readings().size == max_gossip
-  expect secrets.readings()[max_gossip - 1].contains("\"secret 1\"")
+  _ = secrets.read_aloud(NoteId(max_hidden + 1))
+  expect secrets.readings().size == 200
+  expect secrets.readings()[198].contains("\"secret 1\"")
+}
+
+fn Secrets.numbers_found(self, word: Str) -> List<Int> {
+  search.fitting(@readings(), word)
+    .filter_map(reading => (try reading.cut('#').1).cut(' ').0.to_int())
+}
+
+test "a pole that was saved with only 20 readings keeps them until it has 200" {
+  var secrets = Secrets.new()
+  for _ in 0..25 { _ = secrets.read_aloud(secrets.hide("Bob", "boo")) }
+  for number in 0..5 { secrets.gossip.remove(number) }
+
+  for (more, first, last) in [(0, 6, 25), (180, 6, 205), (1, 7, 206)] {
+    for _ in 0..more { _ = secrets.read_aloud(secrets.hide("Bob", "boo")) }
+    expect secrets.numbers_found("Bob") == List.filled_by(last - first + 1, i => first + i)
+  }
 }
 
 test "gossip that was saved with its quotation on one line is shown in rows" {

@@ -9,6 +9,8 @@ import ./refusal { Refusal }
 import ./ring { ribbon_count }
 import ./search
 
+const max_gossip = 20
+
 pub const greeting: Text = """
   ~~~ SECRETS IN THE MAYPOLE ~~~
   A fiddle is playing on the village green. Eight ribbons hang from the pole,
@@ -27,9 +29,10 @@ const help: Text = """
   drop                 give your ribbon back
   notes                see whose notes are hidden, and how deep
   trace NUMBER         mark what pins a note as you look: `trace 3`, `trace off`
-  gossip               hear the last notes that fell
+  gossip               hear the last 20 notes that fell
   find NAME            pick out someone's notes, hidden or fallen: `find Ann`
   find WORD            pick out the fallen notes that use it: `find turnips`
+                       (both look through the last 200 notes that fell)
   who                  see who is here
   say WORDS            talk to the green
   quit                 go home
@@ -137,7 +140,7 @@ spec fn pins_in_words(pins: Int) -> [u8] {
 }
 
 fn gossip(green: Green) -> Text {
-  readings = green.secrets.readings()
+  readings = green.secrets.readings(max_gossip)
   if readings.is_empty() { "No note has fallen yet.\n" } else { "{readings.join("\n\n")}\n" }
 }
 

@@ -86,7 +86,7 @@ try:
     assert "~\n  A   B   C   D   E   F   G   H\n" in heard and "\\" not in heard, heard
 
     heard = Player().play(["find secret"])
-    assert all(heard.count(quotation(number)) == 1 for number in range(20)), heard
+    assert all(heard.count(quotation(number)) == 1 for number in range(NOTES)), heard
 
     for watcher in crowd:
         heard = watcher.play([])
