@@ -1,0 +1,116 @@
+#!/usr/bin/env python3
+"""Drops a player's network under the built server, which takes over three minutes of real time. A
+socket filter has Ann's end ignore every packet, so this needs Linux.
+
+    stet build && PROGRAM=tmp/main slow/dropped_network.py
+"""
+import ctypes
+import os
+import socket
+import struct
+import subprocess
+import sys
+import tempfile
+import time
+from concurrent.futures import ThreadPoolExecutor
+
+SO_ATTACH_FILTER, SO_DETACH_FILTER = 26, 27
+KEEP_NO_BYTES = ctypes.create_string_buffer(struct.pack("HBBI", 0x06, 0, 0, 0))  # BPF's `ret #0`
+NEVER = float("inf")
+
+
+class Player:
+    def __init__(self, port, name):
+        self.socket = socket.create_connection(("127.0.0.1", port))
+        self.heard = b""
+        self.send(f"{name}\n")
+        assert self.hears(f"{name} strolls onto the green."), self.heard
+
+    def send(self, text):
+        self.socket.sendall(text.encode())
+
+    def hears(self, text, within=5):
+        deadline = time.monotonic() + within
+        while text.encode() not in self.heard and (left := deadline - time.monotonic()) > 0:
+            self.socket.settimeout(left)
+            try:
+                more = self.socket.recv(1 << 20)
+            except socket.timeout:
+                break
+            assert more, "the server hung up"
+            self.heard += more
+        return text.encode() in self.heard
+
+    def lose_network(self):
+        time.sleep(0.5)  # for her end to acknowledge what it has
+        program = struct.pack("HP", 1, ctypes.addressof(KEEP_NO_BYTES))
+        self.socket.setsockopt(socket.SOL_SOCKET, SO_ATTACH_FILTER, program)
+
+    def regain_network(self):
+        self.socket.setsockopt(socket.SOL_SOCKET, SO_DETACH_FILTER, 0)
+
+    def sees_ann_go(self, within, quiet_for):
+        """Listens, and speaks every second once the quiet is over."""
+        began = time.monotonic()
+        while (elapsed := time.monotonic() - began) < within:
+            if elapsed >= quiet_for:
+                self.send("say Ann?\n")
+            if self.hears("Ann wanders off.", within=min(1, within - elapsed)):
+                return True
+        return False
+
+
+def lost_for_good(port, ann, bob, quiet_for):
+    ann.lose_network()
+    assert bob.sees_ann_go(180, quiet_for), "Ann is still here after three minutes"
+    assert bob.hears('"lost wifi"')
+    again = Player(port, "Ann")
+    again.send("take A\n")
+    assert again.hears("Ann takes the amber ribbon")
+
+
+def lost_for_half_a_minute(port, ann, bob, quiet_for):
+    ann.lose_network()
+    assert not bob.sees_ann_go(30, quiet_for)
+    bob.send("say you missed this\n")
+    assert bob.hears("you missed this") and not ann.hears("you missed this", within=0.1)
+    ann.regain_network()
+    assert ann.hears("you missed this", within=40)
+    assert ann.heard.count(b"Ann?") == bob.heard.count(b"Ann?")
+    assert not bob.sees_ann_go(100, NEVER)
+    ann.send("over right\n")
+    assert ann.hears("That buries Ann's note #1.")
+
+
+CASES = [
+    (lost_for_good, {"quiet_for": NEVER}),
+    (lost_for_good, {"quiet_for": 0}),
+    (lost_for_half_a_minute, {"quiet_for": NEVER}),
+    (lost_for_half_a_minute, {"quiet_for": 0}),
+]
+
+
+def passes(case):
+    """Each case has a server of its own, with a note under Ann's thumb."""
+    play, settings = case
+    with tempfile.TemporaryDirectory() as folder:
+        flags = ["--listen", "127.0.0.1:0", "--no-rumors", "--data", f"{folder}/data"]
+        server = subprocess.Popen([os.environ["PROGRAM"], *flags], stdout=subprocess.PIPE)
+        began, outcome = time.monotonic(), "passed"
+        try:
+            port = int(server.stdout.readline().split(b":")[-1])
+            bob, ann = Player(port, "Bob"), Player(port, "Ann")
+            ann.send("take A\ntuck lost wifi\n")
+            assert ann.hears("has hidden something")
+            play(port, ann, bob, **settings)
+        except (AssertionError, OSError) as failure:
+            outcome = f"FAILED with {failure!r}"
+        finally:
+            server.kill()
+            server.wait()
+    print(f"{play.__name__} {settings}: {outcome} after {time.monotonic() - began:.0f} s")
+    return outcome == "passed"
+
+
+with ThreadPoolExecutor(len(CASES)) as pool:
+    sys.exit(0 if all(list(pool.map(passes, CASES))) else 1)
