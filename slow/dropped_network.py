@@ -60,7 +60,18 @@ class Player:
         return False
 
 
-def lost_for_good(port, ann, bob, quiet_for):
+# What Ann sends last. She reads none of the replies.
+LAST_WORDS = {
+    "nothing": "",
+    "part of a line": "say hel",
+    "part of a long line": "say " + "x" * 900,
+    "a paste": "help\n" * 1000,
+}
+
+
+def lost_for_good(port, ann, bob, quiet_for, after=0, last_words="nothing"):
+    ann.send(LAST_WORDS[last_words])
+    assert not bob.sees_ann_go(after, NEVER)
     ann.lose_network()
     assert bob.sees_ann_go(180, quiet_for), "Ann is still here after three minutes"
     assert bob.hears('"lost wifi"')
@@ -69,7 +80,8 @@ def lost_for_good(port, ann, bob, quiet_for):
     assert again.hears("Ann takes the amber ribbon")
 
 
-def lost_for_half_a_minute(port, ann, bob, quiet_for):
+def lost_for_half_a_minute(port, ann, bob, quiet_for, after=0):
+    assert not bob.sees_ann_go(after, NEVER)
     ann.lose_network()
     assert not bob.sees_ann_go(30, quiet_for)
     bob.send("say you missed this\n")
@@ -82,11 +94,27 @@ def lost_for_half_a_minute(port, ann, bob, quiet_for):
     assert ann.hears("That buries Ann's note #1.")
 
 
+def only_listens(port, ann, bob, quiet_for):
+    assert not bob.sees_ann_go(200, quiet_for)
+    ann.send("over right\n")
+    assert ann.hears("That buries Ann's note #1.")
+
+
+# TCP times an idle connection, an unanswered write and a full window in different ways. So these vary
+# when the outage begins, when the first news is sent into it, and what Ann was doing.
 CASES = [
-    (lost_for_good, {"quiet_for": NEVER}),
-    (lost_for_good, {"quiet_for": 0}),
-    (lost_for_half_a_minute, {"quiet_for": NEVER}),
-    (lost_for_half_a_minute, {"quiet_for": 0}),
+    *[(lost_for_good, {"quiet_for": quiet}) for quiet in [0, *range(8, 90, 10), NEVER]],
+    *[
+        (lost_for_good, {"quiet_for": NEVER, "after": after, "last_words": words})
+        for after in [1, 44]
+        for words in LAST_WORDS
+    ],
+    *[
+        (lost_for_half_a_minute, {"quiet_for": quiet, "after": after})
+        for quiet in [0, 4, 20, NEVER]
+        for after in [0, 14, 29]
+    ],
+    *[(only_listens, {"quiet_for": quiet}) for quiet in [0, NEVER]],
 ]
 
 
@@ -108,7 +136,7 @@ def passes(case):
         finally:
             server.kill()
             server.wait()
-    print(f"{play.__name__} {settings}: {outcome} after {time.monotonic() - began:.0f} s")
+    print(f"{play.__name__} {settings}: {outcome} after {time.monotonic() - began:.0f} s\n", end="")
     return outcome == "passed"
 
 
