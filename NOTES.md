@@ -25,6 +25,8 @@ None.
 16. An author's name finds every note of theirs that's unread or among the last 200 to fall.
 17. Finding changes nothing, not even the note that its player is tracing.
 18. Only its author's name finds an unread note, whoever asks.
+19. A connection whose other end no longer answers is let go within three minutes. An outage of half a
+    minute costs nothing, a listener may stay for good, and giving a player's name never pushes them out.
 
 ## Other rules
 - Ribbons lie tight against the pole, so a crossing stays where it was laid until it's danced
@@ -73,6 +75,8 @@ None.
   (code points) at the end of each row.
 - Later rows of speech begin with four spaces, and those of a reading with `***` and four spaces.
 - The green holds 256 connections. One that falls 1,000 announcements behind is told that it missed some.
+- A client that stops reading is let go like a dead one, once it has had no room for anything more for
+  70 seconds. The server can't tell the two apart in time.
 - A player traces one note at a time, until it falls, they leave or they type `trace off`, which always
   replies `You stop tracing.` Nobody else sees or hears of it. A refused `trace` leaves it as it was.
 - A note's number is digits, however many, with or without a `#` straight before them. One above zero

@@ -9,6 +9,7 @@ import server/rules
 import ./actions { Progress }
 import ./commands { Action, Request }
 import ./green { database, Green, VisitId }
+import ./link
 import ./refusal { Refusal }
 import ./views
 import ./braid { NoteId }
@@ -22,6 +23,7 @@ const pace: BucketLimit = BucketLimit { n: 5, per: 1s, burst: 30 }
 pub const options: listener.Options = listener.Options {
   max_connections: 256,
   idle_timeout: time_to_give_name,
+  write_timeout: link.patience,
   shutdown_timeout: 4s,
 }
 
@@ -53,6 +55,7 @@ pub fn handle_connection(edit connection: Connection) {
 
   visit = Visit { id: VisitId(Random.bytes(8).le64(0) else panic("there are eight bytes")) }
   var breath = Bucket.full(pace, Clock.monotonic())
+  link.limit_silence(connection.socket)
   connection.send(views.greeting)
   var heard = arrive(edit connection, visit.id, edit breath) else return
   arrival = database.state()
@@ -60,7 +63,7 @@ pub fn handle_connection(edit connection: Connection) {
   send_news(edit connection, arrival, edit heard)
   connection.send(welcome)
 
-  connection.idle_timeout = forever  // A visitor may only listen. TCP keepalive drops a dead one.
+  connection.idle_timeout = forever  // A visitor may only listen.
   var traced: NoteId? = none
   loop {
     send_news(edit connection, database.state(), edit heard)
