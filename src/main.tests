@@ -1156,3 +1156,33 @@ test "the last 200 notes to fall are found, after a crash too, and gossip has th
     for reach in ["last 20 notes", "last 200 notes"] { expect send("Bob", "help").contains(reach) }
   })
 }
+
+fn paste_and_hang_up(player: Str, paste: [u8]) {
+  _ = write_bytes(player, paste, 0s)
+  close(player)
+}
+
+const di_steps: Text = "Di (A) goes right, over Barnaby (B). That buries Di's note #1.\n"
+
+test "a long paste buries its note, though its sender hangs up at once" {
+  with_server(() => {
+    join(["Bob", "Di"])
+    paste_and_hang_up("Di", "take A\ntuck paste\n{"who\n".repeat(35)}over right\n")
+    wait(30s)
+    heard = hear("Bob")
+    expect heard.contains("{di_steps}Di wanders off.\n") and not heard.contains("paste")
+    expect send("Bob", "notes") == "Di's note #1 is pinned by 1 crossing.\n"
+  })
+}
+
+test "a step isn't taken if it has no line ending, follows `quit` or is far past a failed reply" {
+  (padding, ending) = each((35, "over right"), (35, "quit\nover right\n"), (300, "over right\n"))
+  with_server(() => {
+    join(["Bob", "Di"])
+    paste_and_hang_up("Di", "take A\ntuck paste\n{"who\n".repeat(padding)}{ending}")
+    wait(30s)
+    heard = hear("Bob")
+    expect heard.contains("Di wanders off.\n") and not heard.contains(di_steps)
+    expect heard.ends_with(slipped("Di", "paste", 1, 1))
+  })
+}
