@@ -1186,3 +1186,60 @@ test "a step isn't taken if it has no line ending, follows `quit` or is far past
     expect heard.ends_with(slipped("Di", "paste", 1, 1))
   })
 }
+
+table Deed | line: Str {
+  taking   | "take\n"
+  tucking  | "tuck turnips\n"
+  passing  | "over right\n"
+  dropping | "drop\n"
+  calling  | "call G over H, G over H\n"
+  quitting | "quit\n"
+}
+
+// A run of one kind of noise, and then a deed.
+type Passage { noise: Noise, times: Int, deed: Deed } where 0 <= times <= 15
+type Paste = List<Passage> where it.size <= 4
+
+// Returns all that Bob hears of Di's visit, and how he finds the pole afterward.
+fn aftermath(paste: [u8], stays: Bool) -> Text {
+  var seen = ""
+  with_server(() => {
+    join(["Bob"])
+    _ = write_bytes("Di", paste, 0s)
+    if stays { wait(20s) }
+    close("Di")
+    wait(20s)
+    seen = hear("Bob") + play("Bob", ["look", "notes", "gossip", "who"])
+  })
+
+  seen
+}
+
+test "up to 100 lines do the same, whether or not their sender stays for the replies" (
+  passages: Paste,
+) {
+  // The opening uses up the burst, so that the rest comes after a reply has failed.
+  var paste = concat(["Di\ntake A\ntuck paste\n", "who\n".repeat(32)])
+  for passage in passages {
+    for _ in 0..passage.times { paste.extend(passage.noise.line()) }
+    paste.extend(passage.deed.line)
+  }
+
+  paste.extend("under left\n")
+  expect aftermath(paste, stays: false) == aftermath(paste, stays: true)
+}
+
+test "once a reply has failed, just 100 more lines are carried out, at the usual pace" {
+  with_server(() => {
+    join(["Bob", "Di"])
+
+    // Blank lines get no reply, so the first to fail is that to the first remark.
+    paste_and_hang_up("Di", "\n".repeat(35) + "say la\n".repeat(200))
+    wait(10s)
+    early = hear("Bob")
+    expect 40 <= early.count("Di says") <= 50
+
+    wait(15s)
+    expect early + hear("Bob") == "Di says: la\n".repeat(101) + "Di wanders off.\n"
+  })
+}
