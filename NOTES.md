@@ -27,6 +27,8 @@ None.
 18. Only its author's name finds an unread note, whoever asks.
 19. A connection whose other end no longer answers is let go within three minutes. An outage of half a
     minute costs nothing, a listener may stay for good, and giving a player's name never pushes them out.
+20. Whole lines that have reached the server do the same to the pole whether or not their sender stays
+    for the replies, up to 100 lines after a reply has failed.
 
 ## Other rules
 - Ribbons lie tight against the pole, so a crossing stays where it was laid until it's danced
@@ -77,6 +79,9 @@ None.
 - The green holds 256 connections. One that falls 1,000 announcements behind is told that it missed some.
 - A client that stops reading is let go like a dead one, once it has had no room for anything more for
   70 seconds. The server can't tell the two apart in time.
+- A reply has failed once the system refuses it, or reports the connection as reset or timed out. That
+  can be a reply or two after its player hung up. Every line counts toward the 100, even a blank one or
+  a name. Nothing more is sent, and the player leaves as soon as no whole line is waiting.
 - A player traces one note at a time, until it falls, they leave or they type `trace off`, which always
   replies `You stop tracing.` Nobody else sees or hears of it. A refused `trace` leaves it as it was.
 - A note's number is digits, however many, with or without a `#` straight before them. One above zero

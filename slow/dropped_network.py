@@ -66,6 +66,7 @@ LAST_WORDS = {
     "part of a line": "say hel",
     "part of a long line": "say " + "x" * 900,
     "a paste": "help\n" * 1000,
+    "a paste that gets no replies": "\n" * 2000,
 }
 
 

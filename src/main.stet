@@ -32,6 +32,9 @@ claim never uses braid.Braid.dance except [
 claim never uses actions.perform except [talk.act]
 claim never uses actions.call_figure except [talk.call]
 
+// If this failed, the lines that had arrived could no longer be read. Replies go by `Link.send`.
+claim never uses listener.Connection.send
+
 data Options is cli.Cli {
   listen: net.Address,      // where players connect
   data: cli.File?,          // the folder that holds the maypole (data by default)

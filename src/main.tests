@@ -1233,13 +1233,35 @@ test "once a reply has failed, just 100 more lines are carried out, at the usual
   with_server(() => {
     join(["Bob", "Di"])
 
-    // Blank lines get no reply, so the first to fail is that to the first remark.
+    // Blank lines get no reply. The system accepts the first remark's, and the second's fails.
     paste_and_hang_up("Di", "\n".repeat(35) + "say la\n".repeat(200))
     wait(10s)
     early = hear("Bob")
     expect 40 <= early.count("Di says") <= 50
 
     wait(15s)
-    expect early + hear("Bob") == "Di says: la\n".repeat(101) + "Di wanders off.\n"
+    expect early + hear("Bob") == "Di says: la\n".repeat(2 + 100) + "Di wanders off.\n"
+  })
+}
+
+test "someone who stops reading has their whole lines carried out, and is then let go" {
+  with_server(() => {
+    join(["Bob", "Di"])
+    _ = write_bytes("Di", "take A\ntuck paste\n{"help\n".repeat(100)}", 0s)
+    wait(30s)
+    _ = write_bytes("Di", "over right\nover left", 0s)
+    wait(30s)
+    expect not hear("Bob").contains(di_steps)
+
+    wait(1m)
+    expect hear("Bob").contains("{di_steps}Di wanders off.\n")
+  })
+}
+
+test "a web page can't post its way onto the green, even if it hangs up at once" {
+  with_server(() => {
+    join(["Bob"])
+    paste_and_hang_up("browser", "POST / HTTP/1.1\r\nHost: green\r\n\r\nEve\nsay boo\n")
+    expect hear("Bob") == ""
   })
 }

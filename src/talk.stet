@@ -1,7 +1,6 @@
 // Handles one connection. A player hears of a change only once it's safely on disk.
 import error
 import net
-import rate_limit { Bucket, BucketLimit }
 import tasks
 import unicode
 import server/listener { Connection }
@@ -9,7 +8,7 @@ import server/rules
 import ./actions { Progress }
 import ./commands { Action, Request }
 import ./green { database, Green, VisitId }
-import ./link
+import ./link { Link }
 import ./refusal { Refusal }
 import ./views
 import ./braid { NoteId }
@@ -17,13 +16,9 @@ import ./braid { NoteId }
 const max_line_size = 500
 const time_to_give_name = 5m
 
-// This is faster than anyone types, but keeps one pasted flood from drowning out the green.
-const pace: BucketLimit = BucketLimit { n: 5, per: 1s, burst: 30 }
-
 pub const options: listener.Options = listener.Options {
   max_connections: 256,
   idle_timeout: time_to_give_name,
-  write_timeout: link.patience,
   shutdown_timeout: 4s,
 }
 
@@ -46,31 +41,30 @@ pub fn handle_connection(edit connection: Connection) {
   // A connection acts only as the one visitor that it brought onto the green.
   claim arrive.calls.size <= 1
   claim before act(_, actor, _) {
-    any arrive(_, arrived, _) returned some(_) { arrived == actor }
+    any arrive(_, _, arrived) returned some(_) { arrived == actor }
   }
 
   claim before call(_, caller, _) {
-    any arrive(_, arrived, _) returned some(_) { arrived == caller }
+    any arrive(_, _, arrived) returned some(_) { arrived == caller }
   }
 
   visit = Visit { id: VisitId(Random.bytes(8).le64(0) else panic("there are eight bytes")) }
-  var breath = Bucket.full(pace, Clock.monotonic())
-  link.limit_silence(connection.socket)
-  connection.send(views.greeting)
-  var heard = arrive(edit connection, visit.id, edit breath) else return
+  var link = Link(connection.socket)
+  link.send(views.greeting)
+  var heard = arrive(edit connection, edit link, visit.id) else return
   arrival = database.state()
   welcome = views.welcome(arrival, visit.id)
-  send_news(edit connection, arrival, edit heard)
-  connection.send(welcome)
+  send_news(edit link, arrival, edit heard)
+  link.send(welcome)
 
   connection.idle_timeout = forever  // A visitor may only listen.
   var traced: NoteId? = none
   loop {
-    send_news(edit connection, database.state(), edit heard)
-    line = read_line_or_news(edit connection, heard, edit breath) else continue
+    send_news(edit link, database.state(), edit heard)
+    line = read_line_or_news(edit connection, edit link, heard) else continue
     if line.is_empty() { continue }
     command = commands.parse(line) catch refusal {
-      connection.send("{refusal.message()}\n")
+      link.send("{refusal.message()}\n")
       continue
     }
 
@@ -79,31 +73,23 @@ pub fn handle_connection(edit connection: Connection) {
         // The news comes first, so that the view never shows what the player hasn't heard of.
         green = database.state()
         reply = views.show(green, visit.id, view, edit traced)
-        send_news(edit connection, green, edit heard)
-        connection.send(reply)
+        send_news(edit link, green, edit heard)
+        link.send(reply)
       }
-      :act(action) => act(edit connection, visit.id, action)
-      :call(figure) => if call(edit connection, visit.id, figure) is some(progress) {
+      :act(action) => act(edit link, visit.id, action)
+      :call(figure) => if call(edit link, visit.id, figure) is some(progress) {
         green = database.state()
         reply = views.after_figure(green, visit.id, traced, progress, figure.size)
-        send_news(edit connection, green, edit heard)
-        connection.send(reply)
+        send_news(edit link, green, edit heard)
+        link.send(reply)
       }
-      :quit => return connection.send("The music fades behind you.\n")
+      :quit => return link.send("The music fades behind you.\n")
     }
   }
 }
 
-// Delays a line that has come too soon. Every line counts, even one that can't be used.
-fn keep_pace(edit connection: Connection, edit breath: Bucket) {
-  while breath.try_take(pace, Clock.monotonic()) is :wait(delay) {
-    connection.flush()
-    if tasks.sleep(delay) is not :woke { fail listener.EndReason.draining }
-  }
-}
-
 // An action that works needs no reply, since the player hears of it in the news.
-fn act(edit connection: Connection, visit: VisitId, action: Action) {
+fn act(edit link: Link, visit: VisitId, action: Action) {
   claim before actions.perform(_, actor, done, _) { actor == visit and done == action }
 
   database.change(
@@ -111,14 +97,14 @@ fn act(edit connection: Connection, visit: VisitId, action: Action) {
     (green, _) => actions.perform(edit green, visit, action, Clock.monotonic()),
   ) catch e {
     match e {
-      Refusal(refusal) => connection.send("{refusal.message()}\n")
-      error.Error(failure) => connection.send(explain(failure))
+      Refusal(refusal) => link.send("{refusal.message()}\n")
+      error.Error(failure) => link.send(explain(failure))
     }
   }
 }
 
 // Returns none if the call was refused or couldn't be saved, which the player has then been told.
-fn call(edit connection: Connection, visit: VisitId, figure: [Request]) -> Progress? {
+fn call(edit link: Link, visit: VisitId, figure: [Request]) -> Progress? {
   claim before actions.call_figure(_, caller, called, _) { caller == visit and called == figure }
 
   database.change(
@@ -126,8 +112,8 @@ fn call(edit connection: Connection, visit: VisitId, figure: [Request]) -> Progr
     (green, _) => actions.call_figure(edit green, visit, figure, Clock.monotonic()),
   ) catch e {
     match e {
-      Refusal(refusal) => connection.send("{refusal.message()}\n")
-      error.Error(failure) => connection.send(explain(failure))
+      Refusal(refusal) => link.send("{refusal.message()}\n")
+      error.Error(failure) => link.send(explain(failure))
     }
 
     return none
@@ -136,12 +122,13 @@ fn call(edit connection: Connection, visit: VisitId, figure: [Request]) -> Progr
 
 // Asks for a name until one will do. Returns the number of the first news that the visitor should
 // hear, or none if they quit or couldn't be let in.
-fn arrive(edit connection: Connection, visit: VisitId, edit breath: Bucket) -> Int? {
+fn arrive(edit connection: Connection, edit link: Link, visit: VisitId) -> Int? {
   deadline = Clock.monotonic() + time_to_give_name
   loop {
-    connection.send("What's your name?\n")
+    link.send("What's your name?\n")
+    link.prepare_to_read(edit connection)
     name = printable(read_line_by(edit connection, deadline)) else ""
-    keep_pace(edit connection, edit breath)
+    link.keep_pace()
     if name.equals_no_case_ascii("quit") { return none }
     return database.change(rules.no_caller(), (green, _) => {
       first_news = green.news_end()
@@ -150,11 +137,11 @@ fn arrive(edit connection: Connection, visit: VisitId, edit breath: Bucket) -> I
     }) catch e {
       match e {
         Refusal(refusal) => {
-          connection.send("{refusal.message()}\n")
+          link.send("{refusal.message()}\n")
           continue
         }
         error.Error(failure) => {
-          connection.send(explain(failure))
+          link.send(explain(failure))
           return none
         }
       }
@@ -164,7 +151,6 @@ fn arrive(edit connection: Connection, visit: VisitId, edit breath: Bucket) -> I
 
 // Unlike the listener's idle timeout, the deadline isn't put off by anything that the client sends.
 fn read_line_by(edit connection: Connection, deadline: MonotonicTime) -> List<u8> {
-  connection.mark_idle()
   time_left = deadline - Clock.monotonic()
   if time_left <= 0s { fail listener.EndReason.idle }
   tasks.limit_waits(time_left, () => connection.read_line(max_line_size))
@@ -181,30 +167,30 @@ fn explain(failure: error.Error) -> Text {
 }
 
 // Sends the news from number `heard` on.
-fn send_news(edit connection: Connection, green: Green, edit heard: Int) {
+fn send_news(edit link: Link, green: Green, edit heard: Int) {
   news = green.news_from(heard)
   heard = green.news_end()
-  connection.send(news)
+  link.send(news)
 }
 
 // Returns none if there's news to send first, or if the line couldn't be used.
-fn read_line_or_news(edit connection: Connection, heard: Int, edit breath: Bucket) -> Text? {
+fn read_line_or_news(edit connection: Connection, edit link: Link, heard: Int) -> Text? {
   news = database.watch(green => green.has_news(heard)) catch _ { fail listener.EndReason.aborted }
-  connection.mark_idle()
+  link.prepare_to_read(edit connection)
   line = try (connection.read_line_or(
     max_line_size,
     news.key,
     () => news.is_due(),
   ) catch :too_long {
     connection.skip_line()
-    keep_pace(edit connection, edit breath)
-    connection.send("That's too much to get out in one breath ({max_line_size} bytes at most).\n")
+    link.keep_pace()
+    link.send("That's too much to get out in one breath ({max_line_size} bytes at most).\n")
     return none
   })
 
-  keep_pace(edit connection, edit breath)
+  link.keep_pace()
   text = printable(line)
-  if text is none { connection.send("Plain text only, please.\n") }
+  if text is none { link.send("Plain text only, please.\n") }
   text
 }
 
