@@ -1265,3 +1265,18 @@ test "a web page can't post its way onto the green, even if it hangs up at once"
     expect hear("Bob") == ""
   })
 }
+
+const too_much: Text = "That's too much to get out in one breath (500 bytes at most).\n"
+
+test "news is heard in the middle of a long line, which is refused once it ends" {
+  with_server(() => {
+    join(["Ann", "Bob"])
+    expect write_bytes("Ann", "say {"x".repeat(900)}", 1s).bytes().is_empty()
+    _ = send("Bob", "say hello")
+    expect hear("Ann") == "Bob says: hello\n"
+
+    expect send("Ann", " quit") == too_much
+    expect hear("Bob") == ""
+    expect send("Ann", "say still here") == "Ann says: still here\n"
+  })
+}
