@@ -1280,3 +1280,40 @@ test "news is heard in the middle of a long line, which is refused once it ends"
     expect send("Ann", "say still here") == "Ann says: still here\n"
   })
 }
+
+// Part of a line. Each ends in a command, and the sizes gather round the limit of 500 bytes.
+table Piece | padding: Int | ending: Str {
+  short     | 0            | " quit"
+  half      | 243          | " quit"
+  to_limit  | 491          | " quit"
+  one_more  | 0            | "x"
+  long      | 900          | " say boo"
+  very_long | 70_000       | " quit"
+}
+
+type Pieces = List<Piece> where 1 <= it.size <= 4
+type Remarks = List<Pieces> where it.size <= 3
+
+test "however a line is split up, its sender hears the news at once, and it's answered once" (
+  remarks: Remarks,
+  has_crlf: Bool,
+) {
+  with_server(() => {
+    join(["Ann", "Bob"])
+    for remark in remarks {
+      texts = remark.map(piece => "x".repeat(piece.padding) + piece.ending)
+      for part in ["say "] + texts + [if has_crlf { "\r" } else { "" }] {
+        expect write_bytes("Ann", part, 1s).bytes().is_empty()
+        expect send("Bob", "say hello") == "Bob says: hello\n"
+        expect hear("Ann") == "Bob says: hello\n"
+      }
+
+      words = texts.join("")
+      speech = "{phrases.model_rows("Ann says: {words.trim()}", "    ")}\n"
+      fits = "say {words}".size <= 500
+      next = "Ann says: next\n"
+      expect send("Ann", "\nsay next") == if fits { speech + next } else { too_much + next }
+      expect hear("Bob") == if fits { speech + next } else { next }
+    }
+  })
+}
