@@ -67,6 +67,8 @@ None.
   `Try it like this: drop`. A well-formed `drop` from someone with no ribbon is told that they have none.
 - A line is at most 500 bytes of UTF-8, with no control characters. After a burst of 30, a
   connection's lines are slowed to five a second, whatever is in them. A call is one line.
+- An unfinished line never holds up its sender's news. One that's too long is refused once, when it
+  ends, and no part of it is a command. In place of a name, it ends the connection at once.
 - Limits are by connection and not by address, since the game is meant for a group who know each
   other.
 - Speech and the quoted line of a reading are sent in rows of 79 bytes at most, with nothing else

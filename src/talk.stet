@@ -58,10 +58,10 @@ pub fn handle_connection(edit connection: Connection) {
   link.send(welcome)
 
   connection.idle_timeout = forever  // A visitor may only listen.
-  var traced: NoteId? = none
+  var traced: NoteId? = none, is_skipping = false
   loop {
     send_news(edit link, database.state(), edit heard)
-    line = read_line_or_news(edit connection, edit link, heard) else continue
+    line = read_line_or_news(edit connection, edit link, heard, edit is_skipping) else continue
     if line.is_empty() { continue }
     command = commands.parse(line) catch refusal {
       link.send("{refusal.message()}\n")
@@ -173,18 +173,33 @@ fn send_news(edit link: Link, green: Green, edit heard: Int) {
   link.send(news)
 }
 
-// Returns none if there's news to send first, or if the line couldn't be used.
-fn read_line_or_news(edit connection: Connection, edit link: Link, heard: Int) -> Text? {
+// Returns none if there's no line to carry out yet, as when there's news to send first.
+// `is_skipping` is true from when a line turns out to be too long until it ends.
+fn read_line_or_news(
+  edit connection: Connection,
+  edit link: Link,
+  heard: Int,
+  edit is_skipping: Bool,
+) -> Text? {
   news = database.watch(green => green.has_news(heard)) catch _ { fail listener.EndReason.aborted }
   link.prepare_to_read(edit connection)
+  if is_skipping {
+    if connection.wait_for_input_or(news.key, forever, () => news.is_due()) is :input
+        and skip_to_line_end(edit connection) {
+      is_skipping = false
+      link.keep_pace()
+      link.send("That's too much to get out in one breath ({max_line_size} bytes at most).\n")
+    }
+
+    return none
+  }
+
   line = try (connection.read_line_or(
     max_line_size,
     news.key,
     () => news.is_due(),
   ) catch :too_long {
-    connection.skip_line()
-    link.keep_pace()
-    link.send("That's too much to get out in one breath ({max_line_size} bytes at most).\n")
+    is_skipping = true
     return none
   })
 
@@ -192,6 +207,13 @@ fn read_line_or_news(edit connection: Connection, edit link: Link, heard: Int) -
   text = printable(line)
   if text is none { link.send("Plain text only, please.\n") }
   text
+}
+
+// Drops what has arrived of the current line, without waiting. Returns whether the line has ended.
+fn skip_to_line_end(edit connection: Connection) -> Bool {
+  ending = connection.buffered().find('\n')
+  connection.skip(if ending is some(at) { at + 1 } else { connection.buffered_size() })
+  ending is not none
 }
 
 // With a control character, one player's words could pass for another's, or garble a terminal.
