@@ -29,6 +29,8 @@ None.
     minute costs nothing, a listener may stay for good, and giving a player's name never pushes them out.
 20. Whole lines that have reached the server do the same to the pole whether or not their sender stays
     for the replies, up to 100 lines after a reply has failed.
+21. No line of a picture, of `help` or of the welcome is wider than 79 columns, and each corner on a page
+    has its number there exactly once.
 
 ## Other rules
 - Ribbons lie tight against the pole, so a crossing stays where it was laid until it's danced
@@ -72,7 +74,8 @@ None.
 - Limits are by connection and not by address, since the game is meant for a group who know each
   other.
 - Speech and the quoted line of a reading are sent in rows of 79 bytes at most, with nothing else
-  between them. So is gossip that was saved unwrapped. No other line is wrapped.
+  between them. So is gossip that was saved unwrapped. No other line is wrapped, apart from
+  a picture's margin.
 - Each row takes as many whole words as fit, and the spaces at a break are left out. Only ASCII
   spaces part words, and a reading's quotation marks count as part of its first and last words.
 - A word that's too long for a row of its own begins where it stands, and is cut between characters
@@ -91,6 +94,9 @@ None.
   `Try it like this: trace 3`.
 - Each page of a tracer's `look` ends with the note's line from `notes`, even if only a thumb holds it.
   The sky above the last page doesn't. A crossing behind the pole is marked at both edges.
+- A line's margin begins at column 36, and takes as many whole entries as fit, each with its comma. The
+  rest run on in order below, skipping a line where a name leaves no space before the margin, and on
+  added lines if need be. Those come before a tracer's line from `notes`.
 - A call with no steps, more than 20, or an empty or malformed one gets
   `Try it like this: call C over B, B over C`. If `ask` would refuse its first step, or only put it to
   another player, the line does just what that `ask` would.

@@ -11,6 +11,7 @@ import ./braid {
   Braid, copies, Crossing, involves, is_loose, is_pin, note_under, NoteId, origin, origins_differ,
   swapped, undoes,
 }
+import ./margin { Strip }
 import ./ring { Place, Ribbon, ribbon_count, Step }
 
 const rows_per_page = 5
@@ -63,7 +64,7 @@ pub fn page_count(braid: Braid) -> Int {
 }
 
 // Page 1 is at the dancers' hands, and later pages are further up the pole.
-pub fn draw(braid: Braid, page: Int, traced: NoteId? = none) -> List<Text> {
+pub fn draw(braid: Braid, page: Int, traced: NoteId? = none) -> List<Strip> {
   require 1 <= page <= page_count(braid)
 
   // Each crossing whose row is on this page is drawn there, and no other is.
@@ -79,11 +80,11 @@ pub fn draw(braid: Braid, page: Int, traced: NoteId? = none) -> List<Text> {
 
   // The crossings that pin the traced note are marked, and no others.
   claim every row in 0..result.size / 4 {
-    shows_pins(result.reversed()[4 * row + 2], braid, 5 * (page - 1) + row, traced)
+    shows_pins(result.reversed()[4 * row + 2].drawing, braid, 5 * (page - 1) + row, traced)
   }
 
   // The last line of the first page has the ribbons that the dancers hold, and their thumbs' notes.
-  claim if page == 1 { shows_hands(result[result.size - 1], braid) }
+  claim if page == 1 { shows_hands(result[result.size - 1].drawing, braid) }
 
   Layout { rows, levels } = layout_of(braid)
   pins: List<Size> = if traced is some(note) { braid.pins_of(note) } else { [] }
@@ -99,25 +100,28 @@ pub fn draw(braid: Braid, page: Int, traced: NoteId? = none) -> List<Text> {
     order = order_above(row, order)
   }
 
-  var lines = List<Text>()
+  var lines = List<Strip>()
   lines.push(letters(order, _ => true, place => if page == 1 { braid.held[place] } else { none }))
   for at in first..end {
     invariant is_order_below(order, braid.crossings, rows, at)
     invariant lines.size == 4 * (at - first) + 1
-    invariant if page == 1 { shows_hands(lines[0], braid) }
-    invariant if at < end { names_crossers(lines[lines.size - 1], rows[at], order) }
+    invariant if page == 1 { shows_hands(lines[0].drawing, braid) }
+    invariant if at < end {
+      names_crossers(lines[lines.size - 1].drawing, rows[at], order)
+    }
+
     invariant every done in 0..at - first { shows_row(lines, done, braid.crossings, first + done) }
     invariant every done in 0..at - first {
-      shows_pins(lines[4 * done + 2], braid, first + done, traced)
+      shows_pins(lines[4 * done + 2].drawing, braid, first + done, traced)
     }
 
     spec (below, earlier) = (order, lines)
     row = rows[at]
-    lines.push(slants(row, '/', '\\'))
+    lines.push(Strip { drawing: slants(row, '/', '\\') })
     order = order_above(row, order)
-    lines.push(meetings(row, order, left => marks.has((at, left))))
-    prove shows_pins(lines[lines.size - 1], braid, at, traced)
-    lines.push(slants(row, '\\', '/'))
+    lines.push(Strip { drawing: meetings(row, order, left => marks.has((at, left))) })
+    prove shows_pins(lines[lines.size - 1].drawing, braid, at, traced)
+    lines.push(Strip { drawing: slants(row, '\\', '/') })
     lines.push(
       letters(
         order,
@@ -154,11 +158,11 @@ fn note_above(row: Row, place: Place) -> NoteId? {
 }
 
 // A ribbon that's only hanging straight isn't named again, so that the crossings stand out.
-fn letters(order: [Ribbon], is_named: fn(Place) -> Bool, note_at: fn(Place) -> NoteId?) -> Text {
+fn letters(order: [Ribbon], is_named: fn(Place) -> Bool, note_at: fn(Place) -> NoteId?) -> Strip {
   proved require order.size == 8
   claim every place in 0..8 {
-    (not is_named(place) or Int(cell(result, 4 * place + 2)) == 'A' + Int(order[place]))
-      and (cell(result, 4 * place + 3) == '>') == (note_at(place) is not none)
+    (not is_named(place) or Int(cell(result.drawing, 4 * place + 2)) == 'A' + Int(order[place]))
+      and (cell(result.drawing, 4 * place + 3) == '>') == (note_at(place) is not none)
   }
 
   var line = Line {}, captions = List<Text>()
@@ -177,8 +181,7 @@ fn letters(order: [Ribbon], is_named: fn(Place) -> Bool, note_at: fn(Place) -> N
     }
   }
 
-  if captions.is_empty() { return line.text() }
-  "{line.text().pad_end(width + 3)}{captions.join(", ")}"
+  Strip { drawing: line.text(), captions }
 }
 
 fn slants(row: Row, on_left: u8, on_right: u8) -> Text {

@@ -6,13 +6,17 @@ fn braid_of(steps: [Step]) -> Braid {
   braid
 }
 
+fn page_of(braid: Braid, page: Int, traced: NoteId? = none) -> List<Text> {
+  margin.lay_out(draw(braid, page, traced))
+}
+
 test "the letter where two ribbons meet is the one on top, behind the pole too" {
   braid = braid_of([
     Step { from: 0, pass: :over, toward: :right },
     Step { from: 1, pass: :under, toward: :right },
     Step { from: 7, pass: :over, toward: :right },
   ])
-  expect draw(braid, 1) == [
+  expect page_of(braid, 1) == [
     `  A   B   C   D   E   F   G   H`,
     `   \ /    |   |   |   |   |   |`,
     `    A     |   |   |   |   |   |`,
@@ -31,7 +35,7 @@ test "paper corners poke out above the crossing that pins them, or at a dancer's
   braid.tuck(0, NoteId(2))
   _ = braid.dance(Step { from: 7, pass: :under, toward: :right })
   braid.tuck(2, NoteId(3))
-  expect draw(braid, 1) == [
+  expect page_of(braid, 1) == [
     `  A>  B   C   D   E   F   G   H>   #2 under A, #1 under H`,
     ` /    |   |   |   |   |   |    \`,
     `A     |   |   |   |   |   |     A`,
@@ -44,7 +48,7 @@ test "only the crossings that pin the traced note are marked, and at both edges 
   var braid = braid_of([Step { from: 1, pass: :over, toward: :right }])
   braid.tuck(0, NoteId(1))
   for from in [7, 0, 4] { _ = braid.dance(Step { from, pass: :over, toward: :right }) }
-  expect draw(braid, 1, NoteId(1)) == [
+  expect page_of(braid, 1, NoteId(1)) == [
     `  A>  B   C   D   E   F   G   H    #1 under A`,
     ` /     \ /    |   |   |   |    \`,
     `H*      B     |   |   |   |     H*`,
@@ -79,7 +83,7 @@ fn steps_shown(lines: [Text], only_marked: Bool = false) -> List<Step> {
 }
 
 fn expect_picture_unpicks(take braid: Braid) {
-  pages = List.filled_by(page_count(braid), index => draw(braid, index + 1))
+  pages = List.filled_by(page_count(braid), index => page_of(braid, index + 1))
   expect pages[pages.size - 1][0] == "  A   B   C   D   E   F   G   H"
 
   for page in pages {
@@ -114,7 +118,7 @@ test "dancing just the marked crossings backward frees the traced note, and each
   _ = braid.dance(burial)
   for step in later + later { _ = braid.dance(step) }
 
-  pages = List.filled_by(page_count(braid), index => draw(braid, index + 1, note))
+  pages = List.filled_by(page_count(braid), index => page_of(braid, index + 1, note))
   marked = pages.flat_map(page => steps_shown(page, only_marked: true).reversed())
   expect marked.size == braid.pin_count(note)
   for shown in marked {

@@ -155,16 +155,16 @@ pub proof fn top_stays_on_top(braid: Braid, at: Int, step: Step) {
 }
 
 // Whether a page's lines, counted from its foot, have just the crossings of one level in this row.
-spec fn shows_row(lines: [Text], row: Int, crossings: [Crossing], height: Int) -> Bool {
+spec fn shows_row(lines: [Strip], row: Int, crossings: [Crossing], height: Int) -> Bool {
   foot = 4 * row
   0 <= foot
     and foot + 4 < lines.size
     and is_drawn(
-      lines[foot],
-      lines[foot + 1],
-      lines[foot + 2],
-      lines[foot + 3],
-      lines[foot + 4],
+      lines[foot].drawing,
+      lines[foot + 1].drawing,
+      lines[foot + 2].drawing,
+      lines[foot + 3].drawing,
+      lines[foot + 4].drawing,
       crossings,
       height,
     )
@@ -327,7 +327,7 @@ proof fn names_both_ends(crossings: [Crossing], rows: [Row], at: Int, place: Int
 }
 
 proof fn row_is_shown(
-  lines: [Text],
+  lines: [Strip],
   row: Int,
   crossings: [Crossing],
   rows: [Row],
@@ -338,13 +338,13 @@ proof fn row_is_shown(
   require lays_out(rows, crossings, 0), 0 <= height < rows.size, 0 <= row, 4 * row + 4 < lines.size
   require is_order_below(below, crossings, rows, height),
     is_order_below(above, crossings, rows, height + 1)
-  require names_crossers(lines[4 * row], rows[height], below)
-  require has_slants(lines[4 * row + 1], rows[height], '/', '\\')
-  require has_meetings(lines[4 * row + 2], rows[height], above)
-  require has_slants(lines[4 * row + 3], rows[height], '\\', '/')
-  require names_crossers(lines[4 * row + 4], rows[height], above)
+  require names_crossers(lines[4 * row].drawing, rows[height], below)
+  require has_slants(lines[4 * row + 1].drawing, rows[height], '/', '\\')
+  require has_meetings(lines[4 * row + 2].drawing, rows[height], above)
+  require has_slants(lines[4 * row + 3].drawing, rows[height], '\\', '/')
+  require names_crossers(lines[4 * row + 4].drawing, rows[height], above)
   require every place in 0..8 {
-    has_corner(lines[4 * row + 4], place) == any crossing in rows[height] {
+    has_corner(lines[4 * row + 4].drawing, place) == any crossing in rows[height] {
       involves(crossing, place) and note_under(crossing, place) is not none
     }
   }

@@ -3,6 +3,7 @@ import ./actions { Progress }
 import ./braid { NoteId }
 import ./commands { View }
 import ./green { Green, VisitId }
+import ./margin { Strip }
 import ./names
 import ./picture
 import ./refusal { Refusal }
@@ -20,7 +21,7 @@ pub const greeting: Text = """
 
 const help: Text = """
   look [PAGE]          look up at the braid; `look 2` looks higher
-  take [RIBBON]        take a ribbon from a villager: `take`, `take gold`, `take G`
+  take [RIBBON]        take a villager's ribbon: `take`, `take gold`, `take G`
   tuck WORDS           hide a secret under your ribbon, and then dance to bury it
   over SIDE            pass over a neighbor: `over left`, `over Hodge`, `over H`
   under SIDE           pass under a neighbor
@@ -56,7 +57,7 @@ pub fn welcome(green: Green, visit: VisitId) -> Text {
     {look(green, visit, 1, none)}
     The pole is keeping {green.secrets.notes().size.with_noun("secret", "secrets")}.
     To see which crossings pin a note, type `trace` and its number.
-    Type `take` for a ribbon, `notes` for the mischief, or `help` to learn the dance.
+    Type `take` for a ribbon, `notes` for the mischief, or `help` for the steps.
 
     """
 }
@@ -167,23 +168,21 @@ fn look(green: Green, visit: VisitId, page: Int, traced: NoteId?) -> Text {
 
   // A number is never given out again, so a trace ends for good when its note falls.
   unread = green.secrets.notes().first_where(note => note == traced)
-  var lines = List<Text>()
-  lines.push(
-    if page == pages {
-      "  *~*~*~*~ the  garland ~*~*~*~"
-    } else {
-      "  . . . `look {page + 1}` for more . . ."
-    }
-  )
-  lines.append(picture.draw(green.braid, page, unread))
-  if page == 1 {
-    lines.append(dancers(green, visit))
+  above: Text = if page == pages {
+    "  *~*~*~*~ the  garland ~*~*~*~"
   } else {
-    lines.push("  . . . `look {page - 1}` is below . . .")
+    "  . . . `look {page + 1}` for more . . ."
   }
 
+  below: List<Text> = if page == 1 {
+    dancers(green, visit)
+  } else {
+    ["  . . . `look {page - 1}` is below . . ."]
+  }
+
+  strips = picture.draw(green.braid, page, unread) + below.map(drawing => Strip { drawing })
   depth: Text = if unread is some(note) { note_line(green, note) } else { "" }
-  "{lines.join("\n")}\n{depth}"
+  "{above}\n{margin.lay_out(strips).join("\n")}\n{depth}"
 }
 
 // Names each dancer below their ribbon. The names take turns on two lines, and one drops lower if
