@@ -86,6 +86,9 @@ pub fn draw(braid: Braid, page: Int, traced: NoteId? = none) -> List<Strip> {
   // The last line of the first page has the ribbons that the dancers hold, and their thumbs' notes.
   claim if page == 1 { shows_hands(result[result.size - 1].drawing, braid) }
 
+  // Every drawing ends before the margin, and every caption fits in it.
+  claim every strip in result { strip.drawing.size < 35 and margin.are_short(strip.captions) }
+
   Layout { rows, levels } = layout_of(braid)
   pins: List<Size> = if traced is some(note) { braid.pins_of(note) } else { [] }
   marks = pins.map(pin => (levels[pin], braid.crossings[pin].left))
@@ -104,6 +107,7 @@ pub fn draw(braid: Braid, page: Int, traced: NoteId? = none) -> List<Strip> {
   lines.push(letters(order, _ => true, place => if page == 1 { braid.held[place] } else { none }))
   for at in first..end {
     invariant is_order_below(order, braid.crossings, rows, at)
+    invariant every strip in lines { strip.drawing.size < 35 and margin.are_short(strip.captions) }
     invariant lines.size == 4 * (at - first) + 1
     invariant if page == 1 { shows_hands(lines[0].drawing, braid) }
     invariant if at < end {
@@ -165,6 +169,8 @@ fn letters(order: [Ribbon], is_named: fn(Place) -> Bool, note_at: fn(Place) -> N
       and (cell(result.drawing, 4 * place + 3) == '>') == (note_at(place) is not none)
   }
 
+  claim result.drawing.size < 35 and margin.are_short(result.captions)
+
   var line = Line {}, captions = List<Text>()
   for place, ribbon in order {
     invariant every other in 0..place {
@@ -186,7 +192,7 @@ fn letters(order: [Ribbon], is_named: fn(Place) -> Bool, note_at: fn(Place) -> N
 
 fn slants(row: Row, on_left: u8, on_right: u8) -> Text {
   proved require 32 <= on_left < 127 and 32 <= on_right < 127
-  claim has_slants(result, row, on_left, on_right)
+  claim has_slants(result, row, on_left, on_right) and result.size < 35
 
   var line = straight_ribbons(row)
   for done, crossing in row {
@@ -208,7 +214,7 @@ fn slants(row: Row, on_left: u8, on_right: u8) -> Text {
 // `is_marked` is given a crossing's left place.
 fn meetings(row: Row, above: [Ribbon], is_marked: fn(Place) -> Bool) -> Text {
   proved require is_side_by_side(row) and above.size == 8
-  claim has_meetings(result, row, above)
+  claim has_meetings(result, row, above) and result.size < 35
   claim every left in 0..8 {
     has_mark(result, left, row.any(it => it.left == left) and is_marked(left))
   }
