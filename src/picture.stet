@@ -110,6 +110,8 @@ pub fn draw(braid: Braid, page: Int, traced: NoteId? = none) -> List<Strip> {
     invariant every strip in lines { strip.drawing.size < 35 and margin.are_short(strip.captions) }
     invariant lines.size == 4 * (at - first) + 1
     invariant if page == 1 { shows_hands(lines[0].drawing, braid) }
+
+    // The head of one row is the foot of the next, so it already names that row's ribbons.
     invariant if at < end {
       names_crossers(lines[lines.size - 1].drawing, rows[at], order)
     }
@@ -119,7 +121,7 @@ pub fn draw(braid: Braid, page: Int, traced: NoteId? = none) -> List<Strip> {
       shows_pins(lines[4 * done + 2].drawing, braid, first + done, traced)
     }
 
-    spec (below, earlier) = (order, lines)
+    spec below = order
     row = rows[at]
     lines.push(Strip { drawing: slants(row, '/', '\\') })
     order = order_above(row, order)
@@ -133,14 +135,10 @@ pub fn draw(braid: Braid, page: Int, traced: NoteId? = none) -> List<Strip> {
         place => note_above(row, place),
       )
     )
-    prove every done in 0..at - first { shows_row(lines, done, braid.crossings, first + done) } by {
-      prove every i in 0..earlier.size { lines[i] == earlier[i] }
-    }
 
     proof row_is_shown(lines, at - first, braid.crossings, rows, at, below, order)
   }
 
-  prove lines.reversed().reversed() == lines
   lines.reversed()
 }
 
