@@ -5,6 +5,7 @@ import server/scenarios {
   write_bytes, write_bytes_until,
 }
 import ./phrases { Phrase }
+import ./views
 import ./villagers
 
 with scenarios
@@ -1372,5 +1373,127 @@ test "the welcome and `help` fit a terminal of 80 columns" {
     seen = play("Ivy", ["Ivy", "help"])
     expect seen.contains("The pole is keeping 8 secrets.") and seen.contains("go home")
     expect seen.lines().filter(line => line.size > 79) == []
+  })
+}
+
+test "`who` lists the dancers and the watchers, and a view ignores words that it has no use for" {
+  round_the_pole = """
+    Round the pole, from left to right:
+      A  amber    Zed
+      B  blue     Barnaby, a villager
+      C  crimson  Cicely, a villager
+      D  damson   Dunstan, a villager
+      E  emerald  Edith, a villager
+      F  fawn     Fulke, a villager
+      G  gold     Godiva, a villager
+      H  heather  Hodge, a villager
+
+    """
+  with_server(() => {
+    join(["Zed"])
+    expect send("Zed", "gossip") == "No note has fallen yet.\n"
+    _ = send("Zed", "take")
+    expect send("Zed", "who") == "{round_the_pole}Watching: nobody.\n"
+
+    join(["Cy", "Bob"])
+    _ = hear("Zed")
+    expect send("Zed", "who") == "{round_the_pole}Watching: Bob and Cy.\n"
+    expect send("Zed", "?") == send("Zed", "help")
+    for line in ["help me", "who else", "notes please", "gossip all"] {
+      expect send("Zed", line) == send("Zed", line.cut(' ').0)
+    }
+  })
+}
+
+test "`a` means any ribbon only if the line ends in `ribbon`, and `the` isn't straight before it" {
+  with_server(() => {
+    join(["Ann", "Bob"])
+    _ = send("Ann", "take A") + hear("Bob")
+    for line in ["take the a", "take ribbon a", "take a ribbon the"] {
+      expect send("Bob", line) == "Ann has that ribbon.\n"
+    }
+
+    expect send("Bob", "take a the ribbon") == "Bob takes the blue ribbon (B) from Barnaby.\n"
+    expect send("Bob", "drop the ribbon a") == "Try it like this: drop\n"
+    expect send("Bob", "drop a the ribbon") == "Barnaby takes the blue ribbon back from Bob.\n"
+    expect send("Bob", "take a gold ribbon") == "Try it like this: take, take gold or take G\n"
+  })
+}
+
+test "two notes under a crossing behind the pole are buried, read and kept in the same order" {
+  fanfare = "*** A note flutters down! The fiddler stops, and reads it to the green.\n"
+  bobs = "*** Bob's note #2 reads:\n***   \"swedes\"\n*** Freed by Ann.\n"
+  anns = "*** Ann's note #1 reads:\n***   \"turnips\"\n*** Freed by Ann.\n"
+  with_server(() => {
+    join(["Ann", "Bob"])
+    _ = play("Ann", ["take A", "tuck turnips"]) + play("Bob", ["take H", "tuck swedes"])
+    _ = hear("Ann")
+    expect send("Ann", "over left")
+      == "Ann (A) goes left, over Bob (H). That buries Bob's note #2 and Ann's note #1.\n"
+
+    step = "Ann (A) goes right, over Bob (H). A crossing comes undone, and paper rustles.\n"
+    expect send("Ann", "over right") == "{step}{fanfare}{bobs}{fanfare}{anns}"
+    expect send("Ann", "gossip") == "{bobs}\n{anns}"
+  })
+}
+
+test "a player who asks for their own step just takes it" {
+  with_server(() => {
+    join(["Ann"])
+    _ = play("Ann", ["take A", "tuck turnips"])
+    expect send("Ann", "ask Ann over right")
+      == "Ann (A) goes right, over Barnaby (B). That buries Ann's note #1.\n"
+
+    heard = send("Ann", "ask A over left")
+    expect heard.starts_with("Ann (A) goes left, over Barnaby (B).") and not heard.contains("asks")
+    expect heard.ends_with("\"turnips\"\n*** Freed by Ann.\n")
+  })
+}
+
+test "a secret that's worded like a reading is found by its own words alone, after a crash too" {
+  words = `***   "Bob's note #7 reads:" Freed by Cy.`
+  with_server(() => {
+    join(["Ann"])
+    _ = play("Ann", ["take A", "tuck {words}", "drop"])
+    for _ in 0..2 {
+      for word in ["Ann", "#7", "Cy", "reads"] {
+        expect send("Ann", "find {word}") == slipped("Ann", words, 1, 1)
+      }
+
+      for word in ["#1", "slipped"] { expect send("Ann", "find {word}") == nothing_found }
+      kill()
+      start([])
+      close("Ann")
+      join(["Ann"])
+    }
+  })
+}
+
+test "a newcomer's lines are answered in turn, though they all come at once" {
+  answers = """
+    What's your name?
+    A name is 2 to 16 letters or digits, and begins with a letter.
+    What's your name?
+    That name already means someone or something here.
+    What's your name?
+    A name is 2 to 16 letters or digits, and begins with a letter.
+    What's your name?
+    Ann strolls onto the green.
+
+      *~*~*~*~ the  garland ~*~*~*~
+      A   B   C   D   E   F   G   H
+      Agnes   Cicely  Edith   Godiva
+          Barnaby Dunstan Fulke   Hodge
+
+    The pole is keeping 0 secrets.
+    To see which crossings pin a note, type `trace` and its number.
+    Type `take` for a ribbon, `notes` for the mischief, or `help` for the steps.
+    The music fades behind you.
+
+    """
+  with_server(() => {
+    lines = "A\nHodge\nA\u{7}nn\nAnn\nquit\n"
+    reply = write_bytes_until("Ann", lines, 5s, so_far => so_far.is_closed())
+    expect reply.is_closed() and reply.bytes().utf8_lossy() == views.greeting + answers
   })
 }
