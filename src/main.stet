@@ -29,8 +29,8 @@ claim never uses braid.Braid.dance except [
   mischief.make_if_due,
 ]
 
-claim never uses actions.perform except [talk.act]
-claim never uses actions.call_figure except [talk.call]
+claim never uses actions.perform except [talk.Player.act]
+claim never uses actions.call_figure except [talk.Player.call]
 
 // If this failed, the lines that had arrived could no longer be read. Replies go by `Link.send`.
 claim never uses listener.Connection.send

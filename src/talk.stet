@@ -1,19 +1,18 @@
-// Handles one connection. A player hears of a change only once it's safely on disk.
+// The game's conversation with one player, who hears of a change only once it's safely on disk.
 import error
 import net
 import tasks
-import unicode
 import server/listener { Connection }
 import server/rules
-import ./actions { Progress }
-import ./commands { Action, Request }
+import server/saved_state
+import ./actions
+import ./commands { Action, Request, View }
 import ./green { database, Green, VisitId }
-import ./link { Link }
+import ./link { Link, max_line_bytes }
 import ./refusal { Refusal }
 import ./views
 import ./braid { NoteId }
 
-const max_line_size = 500
 const time_to_give_name = 5m
 
 pub const options: listener.Options = listener.Options {
@@ -37,86 +36,45 @@ fn leave(visit: VisitId) {
   }
 }
 
+// A connection whose visitor has arrived.
+type Player {
+  link: Link,
+  visit: VisitId,
+  heard: Int,  // the number of the first news that hasn't been sent
+  traced: NoteId? = none,
+}
+
 pub fn handle_connection(edit connection: Connection) {
   // A connection acts only as the one visitor that it brought onto the green.
   claim arrive.calls.size <= 1
-  claim before act(_, actor, _) {
-    any arrive(_, _, arrived) returned some(_) { arrived == actor }
+  claim before Player.act(actor, _) {
+    any arrive(_, _, arrived) returned some(_) { arrived == actor.visit }
   }
 
-  claim before call(_, caller, _) {
-    any arrive(_, _, arrived) returned some(_) { arrived == caller }
+  claim before Player.call(caller, _) {
+    any arrive(_, _, arrived) returned some(_) { arrived == caller.visit }
   }
 
   visit = Visit { id: VisitId(Random.bytes(8).le64(0) else panic("there are eight bytes")) }
   var link = Link(connection.socket)
   link.send(views.greeting)
-  var heard = arrive(edit connection, edit link, visit.id) else return
-  arrival = database.state()
-  welcome = views.welcome(arrival, visit.id)
-  send_news(edit link, arrival, edit heard)
-  link.send(welcome)
+  heard = arrive(edit connection, edit link, visit.id) else return
+  var player = Player { link, visit: visit.id, heard }
+  player.welcome()
 
-  connection.idle_timeout = forever  // A visitor may only listen.
-  var traced: NoteId? = none, is_skipping = false
   loop {
-    send_news(edit link, database.state(), edit heard)
-    line = read_line_or_news(edit connection, edit link, heard, edit is_skipping) else continue
-    if line.is_empty() { continue }
+    line = player.next_line(edit connection)
     command = commands.parse(line) catch refusal {
-      link.send("{refusal.message()}\n")
+      player.link.send("{refusal.message()}\n")
       continue
     }
 
     match command {
-      :view(view) => {
-        // The news comes first, so that the view never shows what the player hasn't heard of.
-        green = database.state()
-        reply = views.show(green, visit.id, view, edit traced)
-        send_news(edit link, green, edit heard)
-        link.send(reply)
-      }
-      :act(action) => act(edit link, visit.id, action)
-      :call(figure) => if call(edit link, visit.id, figure) is some(progress) {
-        green = database.state()
-        reply = views.after_figure(green, visit.id, traced, progress, figure.size)
-        send_news(edit link, green, edit heard)
-        link.send(reply)
-      }
-      :quit => return link.send("The music fades behind you.\n")
+      :view(view) => player.show(view)
+      :act(action) => player.act(action)
+      :call(figure) => player.call(figure)
+      :quit => return player.link.send("The music fades behind you.\n")
     }
-  }
-}
-
-// An action that works needs no reply, since the player hears of it in the news.
-fn act(edit link: Link, visit: VisitId, action: Action) {
-  claim before actions.perform(_, actor, done, _) { actor == visit and done == action }
-
-  database.change(
-    rules.no_caller(),
-    (green, _) => actions.perform(edit green, visit, action, Clock.monotonic()),
-  ) catch e {
-    match e {
-      Refusal(refusal) => link.send("{refusal.message()}\n")
-      error.Error(failure) => link.send(explain(failure))
-    }
-  }
-}
-
-// Returns none if the call was refused or couldn't be saved, which the player has then been told.
-fn call(edit link: Link, visit: VisitId, figure: [Request]) -> Progress? {
-  claim before actions.call_figure(_, caller, called, _) { caller == visit and called == figure }
-
-  database.change(
-    rules.no_caller(),
-    (green, _) => actions.call_figure(edit green, visit, figure, Clock.monotonic()),
-  ) catch e {
-    match e {
-      Refusal(refusal) => link.send("{refusal.message()}\n")
-      error.Error(failure) => link.send(explain(failure))
-    }
-
-    return none
   }
 }
 
@@ -126,34 +84,112 @@ fn arrive(edit connection: Connection, edit link: Link, visit: VisitId) -> Int? 
   deadline = Clock.monotonic() + time_to_give_name
   loop {
     link.send("What's your name?\n")
-    link.prepare_to_read(edit connection)
-    name = printable(read_line_by(edit connection, deadline)) else ""
-    link.keep_pace()
+    name = link.read_line_by(edit connection, deadline) else ""
     if name.equals_no_case_ascii("quit") { return none }
-    return database.change(rules.no_caller(), (green, _) => {
+    arrival = attempt(edit link, (green, _) => {
       first_news = green.news_end()
       actions.arrive(edit green, visit, name, Clock.monotonic())
       first_news
-    }) catch e {
-      match e {
-        Refusal(refusal) => {
-          link.send("{refusal.message()}\n")
-          continue
-        }
-        error.Error(failure) => {
-          link.send(explain(failure))
-          return none
-        }
-      }
+    })
+
+    match arrival {
+      :saved(first_news) => return first_news
+      :refused => {}
+      :save_failed => return none
     }
   }
 }
 
-// Unlike the listener's idle timeout, the deadline isn't put off by anything that the client sends.
-fn read_line_by(edit connection: Connection, deadline: MonotonicTime) -> List<u8> {
-  time_left = deadline - Clock.monotonic()
-  if time_left <= 0s { fail listener.EndReason.idle }
-  tasks.limit_waits(time_left, () => connection.read_line(max_line_size))
+// Passes the news on, until the player sends a line that could be a command.
+fn Player.next_line(edit self, edit connection: Connection) -> Text {
+  loop {
+    @send_news(database.state())
+    news = database.watch(green => green.has_news(@heard)) catch _ {
+      fail listener.EndReason.aborted
+    }
+
+    match @link.read_line_or(edit connection, news) {
+      :line(line) => if not line.is_empty() { return line }
+      :not_plain => @link.send("Plain text only, please.\n")
+      :too_long => {
+        @link.send("That's too much to get out in one breath ({max_line_bytes} bytes at most).\n")
+      }
+      :nothing_yet => {}
+    }
+  }
+}
+
+// ## Showing the green
+
+fn Player.welcome(edit self) {
+  green = database.state()
+  @reply(green, views.welcome(green, @visit))
+}
+
+fn Player.show(edit self, view: View) {
+  green = database.state()
+  shown = views.show(green, @visit, view, edit @traced)
+  @reply(green, shown)
+}
+
+// Sends text that shows this green. The news comes first, so that the player is never shown what
+// they haven't heard of.
+fn Player.reply(edit self, green: Green, text: Str) {
+  @send_news(green)
+  @link.send(text)
+}
+
+fn Player.send_news(edit self, green: Green) {
+  news = green.news_from(@heard)
+  @heard = green.news_end()
+  @link.send(news)
+}
+
+// ## Changing the green
+
+// An action that works needs no reply, since the player hears of it in the news.
+fn Player.act(edit self, action: Action) {
+  claim before actions.perform(_, actor, done, _) { actor == old @visit and done == action }
+
+  _ = attempt(
+    edit @link,
+    (green, _) => actions.perform(edit green, @visit, action, Clock.monotonic()),
+  )
+}
+
+fn Player.call(edit self, figure: [Request]) {
+  claim before actions.call_figure(_, caller, called, _) {
+    caller == old @visit and called == figure
+  }
+
+  :saved(progress) = attempt(
+    edit @link,
+    (green, _) => actions.call_figure(edit green, @visit, figure, Clock.monotonic()),
+  ) else return
+
+  green = database.state()
+  @reply(green, views.after_figure(green, @visit, @traced, progress, figure.size))
+}
+
+type Attempt<T> = saved(T) | refused | save_failed
+
+// Makes a change and saves it, or else tells the player why not.
+fn attempt<T: Copy + Owned>(
+  edit link: Link,
+  change: saved_state.Edit<Green, T, Refusal>,
+) -> Attempt<T> {
+  :saved(database.change(rules.no_caller(), change) catch e {
+    match e {
+      Refusal(refusal) => {
+        link.send("{refusal.message()}\n")
+        return :refused
+      }
+      error.Error(failure) => {
+        link.send(explain(failure))
+        return :save_failed
+      }
+    }
+  })
 }
 
 // Logs a change that the store couldn't save, and returns what to tell the player.
@@ -166,65 +202,7 @@ fn explain(failure: error.Error) -> Text {
   }
 }
 
-// Sends the news from number `heard` on.
-fn send_news(edit link: Link, green: Green, edit heard: Int) {
-  news = green.news_from(heard)
-  heard = green.news_end()
-  link.send(news)
-}
-
-// Returns none if there's no line to carry out yet, as when there's news to send first.
-// `is_skipping` is true from when a line turns out to be too long until it ends.
-fn read_line_or_news(
-  edit connection: Connection,
-  edit link: Link,
-  heard: Int,
-  edit is_skipping: Bool,
-) -> Text? {
-  news = database.watch(green => green.has_news(heard)) catch _ { fail listener.EndReason.aborted }
-  link.prepare_to_read(edit connection)
-  if is_skipping {
-    if connection.wait_for_input_or(news.key, forever, () => news.is_due()) is :input
-        and skip_to_line_end(edit connection) {
-      is_skipping = false
-      link.keep_pace()
-      link.send("That's too much to get out in one breath ({max_line_size} bytes at most).\n")
-    }
-
-    return none
-  }
-
-  line = try (connection.read_line_or(
-    max_line_size,
-    news.key,
-    () => news.is_due(),
-  ) catch :too_long {
-    is_skipping = true
-    return none
-  })
-
-  link.keep_pace()
-  text = printable(line)
-  if text is none { link.send("Plain text only, please.\n") }
-  text
-}
-
-// Drops what has arrived of the current line, without waiting. Returns whether the line has ended.
-fn skip_to_line_end(edit connection: Connection) -> Bool {
-  ending = connection.buffered().find('\n')
-  connection.skip(if ending is some(at) { at + 1 } else { connection.buffered_size() })
-  ending is not none
-}
-
-// With a control character, one player's words could pass for another's, or garble a terminal.
-fn printable(line: [u8]) -> Text? {
-  claim if result is some(text) {
-    every char in text.chars { Int(char) >= 32 and not (127 <= Int(char) < 160) }
-  }
-
-  text = unicode.trim(try line.utf8())
-  if text.char_list().any(char => char.is_unsafe_to_print()) { none } else { text }
-}
+// ## Parting
 
 pub fn send_goodbye(socket: net.Conn, reason: listener.EndReason) {
   match reason {
