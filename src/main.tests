@@ -1,36 +1,19 @@
 // These tests run the real main on a simulated network, disk and clock.
 import tasks
 import server/scenarios {
-  checkpoint, close, kill, move_clock, power_loss, set_disk_fault, start, wait, send_sigterm,
+  checkpoint, close, kill, move_clock, power_loss, send_sigterm, set_disk_fault, start, wait,
   write_bytes, write_bytes_until,
 }
 import ./phrases { Phrase }
 import ./views
 import ./villagers
+import ./scenes/helpers {
+  hear, is_untraced, join, line_2, line_4, marks, Noise, nothing_found, order_seen_by,
+  paste_and_hang_up, play, reading_1, reading_2, reading_3, send, slipped, way_out,
+  with_buried_note, with_notes_to_find, with_rumors, with_server,
+}
 
 with scenarios
-
-// The pole begins bare.
-fn with_server(scenario: fn()) {
-  scenarios.run(main, settings: ["--listen", "127.0.0.1:8090", "--no-rumors"], scenario)
-}
-
-// Sends a line on the named connection, which stays open, and returns what arrives.
-fn send(player: Str, line: Str) -> Text { write_bytes(player, "{line}\n", 1s).bytes().utf8_lossy() }
-
-fn hear(player: Str) -> Text { write_bytes(player, "", 1s).bytes().utf8_lossy() }
-
-// Each player's connection has their name. This also skips what they've been sent so far.
-fn join(players: [Str]) {
-  for player in players {
-    // There's a pause after the greeting, if an earlier change is still being saved.
-    arrival = "{player} strolls onto the green."
-    reply = write_bytes_until(player, "{player}\n", 5s, so_far => so_far.bytes().contains(arrival))
-    expect reply.bytes().contains(arrival)
-  }
-
-  for player in players { _ = hear(player) }
-}
 
 test "everyone hears who comes, what they say and when they go" {
   with_server(() => {
@@ -99,11 +82,6 @@ test "a shutdown doesn't wait for an idle visitor" {
     expect since.exit_codes() == [0]
     expect hear("Ann") == "The fiddler packs up. The braid will keep.\n"
   })
-}
-
-// Returns the ribbons' letters as `who` lists them.
-fn order_seen_by(player: Str) -> Text {
-  send(player, "who").lines().filter_map(line => line.strip_prefix("  ")?.first_bytes(1)).join("")
 }
 
 test "players take ribbons and dance past each other" {
@@ -179,9 +157,6 @@ test "a player with a long name isn't shown as a villager" {
     expect send("Bob", "look").words().list().count(word => word == "Barnaby") == 1
   })
 }
-
-// Sends each line, and returns all that the player heard.
-fn play(player: Str, lines: [Str]) -> Text { lines.map(line => send(player, line)).join("") }
 
 test "a secret stays unread until its last pin is undone, and then everyone hears it once" {
   with_server(() => {
@@ -278,7 +253,7 @@ fn next_request(picture: Str) -> Text? {
 }
 
 test "a lone visitor can unpick the villagers' secrets, and finds new ones on another day" {
-  scenarios.run(main, settings: ["--listen", "127.0.0.1:8090"], () => {
+  with_rumors(() => {
     expect send("Ann", "Ann").contains("The pole is keeping 3 secrets.")
     var heard = ""
     for _ in 0..10 {
@@ -371,23 +346,6 @@ test "a flood of lines that aren't plain text is slowed down too" {
     wait(20s)
     expect (early + hear("Ann")).count("Plain text only") == 100
   })
-}
-
-// None of these is a name, or ends the visit.
-type Noise = blank | spaces | control | not_utf8 | too_long | nonsense | view | action | refused
-
-fn Noise.line(self) -> List<u8> {
-  match self {
-    :blank => copy "\n".bytes
-    :spaces => copy "  \r\n".bytes
-    :control => copy "\u{1b}[A\n".bytes
-    :not_utf8 => [0xff, '\n']
-    :too_long => concat(["x".repeat(501), "\n"])
-    :nonsense => copy "waltz about\n".bytes
-    :view => copy "who\n".bytes
-    :action => copy "say la\n".bytes
-    :refused => copy "over left\n".bytes
-  }
 }
 
 type Din = List<Noise> where it.size <= 8
@@ -703,16 +661,6 @@ test "`the A ribbon` is the amber one, and `a ribbon` is any" {
   })
 }
 
-// Three crossings pin Ann's note, and a fourth has nothing to do with it.
-fn with_buried_note(scenario: fn()) {
-  with_server(() => {
-    join(["Ann", "Bob"])
-    _ = play("Ann", ["take A", "tuck I like turnips", "over right", "under right", "over right"])
-    _ = hear("Bob") + send("Bob", "ask G over H") + hear("Ann")
-    scenario()
-  })
-}
-
 const marked_picture: Text = [
   `  *~*~*~*~ the  garland ~*~*~*~`,
   `  A>  B   C   D   E   F   G   H    #1 under A`,
@@ -732,13 +680,6 @@ const marked_picture: Text = [
   `      Cicely  Ann     Fulke   Godiva`,
   "Ann's note #1 is pinned by 3 crossings.\n",
 ].join("\n")
-
-// Counts the marked crossings. One that's behind the pole is counted at the right edge only.
-fn marks(seen: Str) -> Int {
-  "ABCDEFGH".char_list().sum(letter => seen.count("{letter}*") - seen.count("\n{letter}*"))
-}
-
-fn is_untraced(seen: Str) -> Bool { marks(seen) == 0 and not seen.contains("is pinned by") }
 
 test "a traced note's pins are marked for its tracer alone, until they stop" {
   with_buried_note(() => {
@@ -911,8 +852,6 @@ test "a figure may have 20 steps, and they outlast a crash" {
   })
 }
 
-const way_out: Text = "call D under A, C over A, B under A"
-
 test "nothing comes between a figure's steps, whoever else acts at the same time" {
   with_buried_note(() => {
     join(["Cy", "Dee"])
@@ -970,45 +909,6 @@ test "a call is one line for a connection's pace" {
     expect Clock.monotonic() - began < 200ms
   })
 }
-
-// Notes #1 and #3 have fallen, a crossing pins #2, and Bob's thumb is on #4. Cy has no ribbon.
-fn with_notes_to_find(scenario: fn()) {
-  with_server(() => {
-    join(["Ann", "Bob"])
-    _ = play("Ann", ["take A", "tuck Bob stole my Turnips!", "drop"])
-    _ = play("Ann", ["take A", "tuck The well is haunted", "over right"]) + hear("Bob")
-    _ = play("Bob", ["take G", "tuck Hodge's goat cannot abide turnips", "over right", "over left"])
-    _ = send("Bob", "tuck I hate May")
-    join(["Cy"])
-    _ = hear("Ann") + hear("Bob")
-    scenario()
-  })
-}
-
-const nothing_found: Text = "No note fits that.\n"
-const line_2: Text = "Ann's note #2 is pinned by 1 crossing.\n"
-const line_4: Text = "Bob's note #4 is pinned by only a thumb.\n"
-
-const reading_1: Text = """
-  *** Ann's note #1 reads:
-  ***   "Bob stole my Turnips!"
-  *** It slipped out before anyone had buried it.
-
-  """
-
-const reading_2: Text = """
-  *** Ann's note #2 reads:
-  ***   "The well is haunted"
-  *** Freed by Cy and Barnaby.
-
-  """
-
-const reading_3: Text = """
-  *** Bob's note #3 reads:
-  ***   "Hodge's goat cannot abide turnips"
-  *** Freed by Bob.
-
-  """
 
 test "a whole name finds its owner's notes, and nobody else hears of it" {
   with_notes_to_find(() => {
@@ -1129,14 +1029,6 @@ test "a note is found after one figure has pushed it out of gossip" {
   })
 }
 
-// The readings of notes that were each tucked and then dropped.
-fn slipped(author: Str, words: Str, first: Int, last: Int) -> Text {
-  ending = "***   \"{words}\"\n*** It slipped out before anyone had buried it.\n"
-  List
-    .filled_by(last - first + 1, i => "*** {author}'s note #{first + i} reads:\n{ending}")
-    .join("\n")
-}
-
 test "the last 200 notes to fall are found, after a crash too, and gossip has the last 20" {
   round = ["take G", "tuck Nothing much", "drop"]
   with_server(() => {
@@ -1156,11 +1048,6 @@ test "the last 200 notes to fall are found, after a crash too, and gossip has th
     expect send("Bob", "gossip") == slipped("Bob", "Nothing much", 182, 201)
     for reach in ["last 20 notes", "last 200 notes"] { expect send("Bob", "help").contains(reach) }
   })
-}
-
-fn paste_and_hang_up(player: Str, paste: [u8]) {
-  _ = write_bytes(player, paste, 0s)
-  close(player)
 }
 
 const di_steps: Text = "Di (A) goes right, over Barnaby (B). That buries Di's note #1.\n"
@@ -1199,6 +1086,7 @@ table Deed | line: Str {
 
 // A run of one kind of noise, and then a deed.
 type Passage { noise: Noise, times: Int, deed: Deed } where 0 <= times <= 15
+
 type Paste = List<Passage> where it.size <= 4
 
 // Returns all that Bob hears of Di's visit, and how he finds the pole afterward.
