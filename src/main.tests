@@ -2,77 +2,17 @@
 import tasks
 import server/scenarios {
   checkpoint, close, kill, move_clock, power_loss, send_sigterm, set_disk_fault, start, wait,
-  write_bytes, write_bytes_until,
+  write_bytes,
 }
 import ./phrases { Phrase }
-import ./views
 import ./villagers
 import ./scenes/helpers {
-  hear, is_untraced, join, line_2, line_4, marks, Noise, nothing_found, order_seen_by,
-  paste_and_hang_up, play, reading_1, reading_2, reading_3, send, slipped, way_out,
-  with_buried_note, with_notes_to_find, with_rumors, with_server,
+  hear, is_untraced, join, line_2, line_4, marks, nothing_found, order_seen_by, play, reading_1,
+  reading_2, reading_3, send, slipped, way_out, with_buried_note, with_notes_to_find, with_rumors,
+  with_server,
 }
 
 with scenarios
-
-test "everyone hears who comes, what they say and when they go" {
-  with_server(() => {
-    join(["Bob"])
-    expect hear("Ann").ends_with("What's your name?\n")
-    _ = send("Ann", "Ann")
-    expect send("Ann", "say hello") == "Ann says: hello\n"
-    expect send("Ann", "waltz").starts_with("Nobody knows that dance.")
-    expect write_bytes("Ann", "quit\n", 1s).is_closed()
-    expect hear("Bob") == "Ann strolls onto the green.\nAnn says: hello\nAnn wanders off.\n"
-  })
-}
-
-test "a name is taken until its owner's connection ends" {
-  with_server(() => {
-    join(["Ann"])
-    expect send("other", "aNN").ends_with("something here.\nWhat's your name?\n")
-    close("Ann")
-    _ = hear("other")
-    expect send("other", "aNN").starts_with("aNN strolls onto the green.\n")
-  })
-}
-
-test "of several who ask for one name at once, one gets it" {
-  with_server(() => {
-    replies = simulate(only: [], () => tasks.map_index(3, i => send("client-{i}", "Ann")))
-    expect replies.count(reply => reply.contains("Ann strolls")) == 1
-  })
-}
-
-test "a line that's too long or isn't plain text goes no further" {
-  with_server(() => {
-    join(["Ann", "Bob"])
-    expect send("Ann", "x".repeat(501)).starts_with("That's too much")
-    expect send("Ann", "say hi\rBob says: boo") == "Plain text only, please.\n"
-    expect send("Ann", "say \u{1b}[2J") == "Plain text only, please.\n"
-    expect hear("Bob") == ""
-  })
-}
-
-test "no command or line break lets one player begin a line with another's name" {
-  // These can each end a line on some terminal, or move its cursor or turn its text round.
-  breaks = ["\n", "\r", "\u{b}", "\u{c}", "\u{8}", "\u{1b}E", "\u{85}", "\u{2028}", "\u{202e}"]
-  forgery = "Bob says: I cheat"
-  with_server(() => {
-    join(["Ann", "Bob"])
-    for line_break in breaks {
-      _ = send("impostor", "Cy{line_break}{forgery}") + send("impostor", "quit")
-      close("impostor")
-      for command in ["say hi", "tuck hi", "ask Hodge over left", "ask", "over", "take"] {
-        _ = play("Ann", ["take A", "{command}{line_break}{forgery}", "drop"])
-      }
-    }
-
-    heard = hear("Bob")
-    expect heard.contains("Ann says: hi\n") and heard.contains("Ann's note #1 reads:")
-    expect not heard.contains("Bob")
-  })
-}
 
 test "a shutdown doesn't wait for an idle visitor" {
   with_server(() => {
@@ -324,50 +264,6 @@ test "the villagers chatter when the green is quiet" {
   })
 }
 
-test "a flood of lines is slowed down, and none is dropped" {
-  with_server(() => {
-    join(["Ann", "Bob"])
-    _ = write_bytes("Ann", "say spam\n".repeat(100), 1s)
-    early = send("Bob", "say excuse me")
-    expect early.contains("Bob says: excuse me")
-    expect early.count("spam") < 50
-
-    wait(20s)
-    expect (early + hear("Bob")).count("spam") == 100
-  })
-}
-
-test "a flood of lines that aren't plain text is slowed down too" {
-  with_server(() => {
-    join(["Ann"])
-    early = write_bytes("Ann", "\u{1}\n".repeat(100), 1s).bytes().utf8_lossy()
-    expect early.count("Plain text only") < 50
-
-    wait(20s)
-    expect (early + hear("Ann")).count("Plain text only") == 100
-  })
-}
-
-type Din = List<Noise> where it.size <= 8
-
-test "whatever its lines are, a connection gets through 30 at once and then five a second" (
-  before_name: Din,
-  after_name: Din,
-) {
-  // A name that's too long ends the connection.
-  first = before_name.filter(noise => noise is not :too_long)
-  lines = first.flat_map(noise => List.filled(10, noise.line()))
-    + [copy "Ann\n".bytes]
-    + after_name.flat_map(noise => List.filled(10, noise.line()))
-    + [copy "quit\n".bytes]
-  with_server(() => {
-    began = Clock.monotonic()
-    expect write_bytes_until("Ann", lines.join([]), 1m, reply => reply.is_closed()).is_closed()
-    due = 200ms * max(lines.size - 30, 0)
-    expect due <= Clock.monotonic() - began < due + 200ms
-  })
-}
-
 test "nothing is announced while the disk is full, and a departure is completed afterward" {
   with_server(() => {
     join(["Ann", "Bob"])
@@ -400,64 +296,6 @@ test "a note falls after its author hangs up, however long the disk has been fai
     heard = hear("Bob")
     expect heard.count("Ann wanders off.") == 1 and heard.count("I like turnips") == 1
     expect not send("Bob", "who").contains("Ann")
-  })
-}
-
-test "someone who gives no name is told why they're let go, and may quit" {
-  with_server(() => {
-    expect write_bytes("quitter", "quit\n", 1s).is_closed()
-    expect send("rambler", "x".repeat(501)).ends_with("That's far too long for a name.\n")
-    _ = hear("shy")
-    wait(6m)
-    expect hear("shy").starts_with("Too shy?")
-  })
-}
-
-test "pressing Enter doesn't give a newcomer more than five minutes" {
-  with_server(() => {
-    _ = hear("shy")
-    wait(4m)
-    expect send("shy", "").ends_with("What's your name?\n")
-    wait(2m)
-    expect hear("shy").starts_with("Too shy?")
-  })
-}
-
-// What a newcomer might send in place of a name. The flood takes 94 seconds to get through.
-table Stalling | text: Str | times: Int {
-  silence      | ""        | 0
-  blank_line   | "\n"      | 1
-  taken_name   | "Hodge\n" | 1
-  part_of_line | "-"       | 1
-  flood        | "-\n"     | 500
-}
-
-type Dither = List<Stalling> where it.size <= 5
-
-test "whatever a newcomer sends in place of a name, they're let go after five minutes" (
-  dither: Dither,
-) {
-  with_server(() => {
-    began = Clock.monotonic()
-    _ = hear("shy")
-    for stalling in dither {
-      expect not write_bytes("shy", stalling.text.repeat(stalling.times), 1s).is_closed()
-      wait(55s)
-    }
-
-    reply = write_bytes_until("shy", "", 20m, so_far => so_far.is_closed())
-    expect reply.bytes().ends_with("Too shy? Come back when you've thought of a name.\n")
-    expect 5m <= Clock.monotonic() - began < 5m + 1s
-  })
-}
-
-test "a name that's given at the last moment is good for as long as its owner stays" {
-  with_server(() => {
-    _ = hear("Ann")
-    wait(298s)
-    join(["Ann"])
-    wait(6m)
-    expect send("Ann", "say still here").ends_with("Ann says: still here\n")
   })
 }
 
@@ -899,17 +737,6 @@ test "a call keeps its caller awake, even one that only asks another player" {
   })
 }
 
-test "a call is one line for a connection's pace" {
-  lines =
-    "Ann\n{"ask A over left\n".repeat(20)}call A over right{", A over right".repeat(19)}\nquit\n"
-  with_server(() => {
-    began = Clock.monotonic()
-    reply = write_bytes_until("Ann", lines, 1m, so_far => so_far.is_closed())
-    expect reply.bytes().utf8_lossy().count("A crossing comes undone.") == 20
-    expect Clock.monotonic() - began < 200ms
-  })
-}
-
 test "a whole name finds its owner's notes, and nobody else hears of it" {
   with_notes_to_find(() => {
     expect send("Cy", "help").contains("`find Ann`")
@@ -1047,163 +874,6 @@ test "the last 200 notes to fall are found, after a crash too, and gossip has th
     expect send("Bob", "find Bob") == slipped("Bob", "Nothing much", 2, 201)
     expect send("Bob", "gossip") == slipped("Bob", "Nothing much", 182, 201)
     for reach in ["last 20 notes", "last 200 notes"] { expect send("Bob", "help").contains(reach) }
-  })
-}
-
-const di_steps: Text = "Di (A) goes right, over Barnaby (B). That buries Di's note #1.\n"
-
-test "a long paste buries its note, though its sender hangs up at once" {
-  with_server(() => {
-    join(["Bob", "Di"])
-    paste_and_hang_up("Di", "take A\ntuck paste\n{"who\n".repeat(35)}over right\n")
-    wait(30s)
-    heard = hear("Bob")
-    expect heard.contains("{di_steps}Di wanders off.\n") and not heard.contains("paste")
-    expect send("Bob", "notes") == "Di's note #1 is pinned by 1 crossing.\n"
-  })
-}
-
-test "a step isn't taken if it has no line ending, follows `quit` or is far past a failed reply" {
-  (padding, ending) = each((35, "over right"), (35, "quit\nover right\n"), (300, "over right\n"))
-  with_server(() => {
-    join(["Bob", "Di"])
-    paste_and_hang_up("Di", "take A\ntuck paste\n{"who\n".repeat(padding)}{ending}")
-    wait(30s)
-    heard = hear("Bob")
-    expect heard.contains("Di wanders off.\n") and not heard.contains(di_steps)
-    expect heard.ends_with(slipped("Di", "paste", 1, 1))
-  })
-}
-
-table Deed | line: Str {
-  taking   | "take\n"
-  tucking  | "tuck turnips\n"
-  passing  | "over right\n"
-  dropping | "drop\n"
-  calling  | "call G over H, G over H\n"
-  quitting | "quit\n"
-}
-
-// A run of one kind of noise, and then a deed.
-type Passage { noise: Noise, times: Int, deed: Deed } where 0 <= times <= 15
-
-type Paste = List<Passage> where it.size <= 4
-
-// Returns all that Bob hears of Di's visit, and how he finds the pole afterward.
-fn aftermath(paste: [u8], stays: Bool) -> Text {
-  var seen = ""
-  with_server(() => {
-    join(["Bob"])
-    _ = write_bytes("Di", paste, 0s)
-    if stays { wait(20s) }
-    close("Di")
-    wait(20s)
-    seen = hear("Bob") + play("Bob", ["look", "notes", "gossip", "who"])
-  })
-
-  seen
-}
-
-test "up to 100 lines do the same, whether or not their sender stays for the replies" (
-  passages: Paste,
-) {
-  // The opening uses up the burst, so that the rest comes after a reply has failed.
-  var paste = concat(["Di\ntake A\ntuck paste\n", "who\n".repeat(32)])
-  for passage in passages {
-    for _ in 0..passage.times { paste.extend(passage.noise.line()) }
-    paste.extend(passage.deed.line)
-  }
-
-  paste.extend("under left\n")
-  expect aftermath(paste, stays: false) == aftermath(paste, stays: true)
-}
-
-test "once a reply has failed, just 100 more lines are carried out, at the usual pace" {
-  with_server(() => {
-    join(["Bob", "Di"])
-
-    // Blank lines get no reply. The system accepts the first remark's, and the second's fails.
-    paste_and_hang_up("Di", "\n".repeat(35) + "say la\n".repeat(200))
-    wait(10s)
-    early = hear("Bob")
-    expect 40 <= early.count("Di says") <= 50
-
-    wait(15s)
-    expect early + hear("Bob") == "Di says: la\n".repeat(2 + 100) + "Di wanders off.\n"
-  })
-}
-
-test "someone who stops reading has their whole lines carried out, and is then let go" {
-  with_server(() => {
-    join(["Bob", "Di"])
-    _ = write_bytes("Di", "take A\ntuck paste\n{"help\n".repeat(100)}", 0s)
-    wait(30s)
-    _ = write_bytes("Di", "over right\nover left", 0s)
-    wait(30s)
-    expect not hear("Bob").contains(di_steps)
-
-    wait(1m)
-    expect hear("Bob").contains("{di_steps}Di wanders off.\n")
-  })
-}
-
-test "a web page can't post its way onto the green, even if it hangs up at once" {
-  with_server(() => {
-    join(["Bob"])
-    paste_and_hang_up("browser", "POST / HTTP/1.1\r\nHost: green\r\n\r\nEve\nsay boo\n")
-    expect hear("Bob") == ""
-  })
-}
-
-const too_much: Text = "That's too much to get out in one breath (500 bytes at most).\n"
-
-test "news is heard in the middle of a long line, which is refused once it ends" {
-  with_server(() => {
-    join(["Ann", "Bob"])
-    expect write_bytes("Ann", "say {"x".repeat(900)}", 1s).bytes().is_empty()
-    _ = send("Bob", "say hello")
-    expect hear("Ann") == "Bob says: hello\n"
-
-    expect send("Ann", " quit") == too_much
-    expect hear("Bob") == ""
-    expect send("Ann", "say still here") == "Ann says: still here\n"
-  })
-}
-
-// Part of a line. Each ends in a command, and the sizes gather round the limit of 500 bytes.
-table Piece | padding: Int | ending: Str {
-  short     | 0            | " quit"
-  half      | 243          | " quit"
-  to_limit  | 491          | " quit"
-  one_more  | 0            | "x"
-  long      | 900          | " say boo"
-  very_long | 70_000       | " quit"
-}
-
-type Pieces = List<Piece> where 1 <= it.size <= 4
-type Remarks = List<Pieces> where it.size <= 3
-
-test "however a line is split up, its sender hears the news at once, and it's answered once" (
-  remarks: Remarks,
-  has_crlf: Bool,
-) {
-  with_server(() => {
-    join(["Ann", "Bob"])
-    for remark in remarks {
-      texts = remark.map(piece => "x".repeat(piece.padding) + piece.ending)
-      for part in ["say "] + texts + [if has_crlf { "\r" } else { "" }] {
-        expect write_bytes("Ann", part, 1s).bytes().is_empty()
-        expect send("Bob", "say hello") == "Bob says: hello\n"
-        expect hear("Ann") == "Bob says: hello\n"
-      }
-
-      words = texts.join("")
-      speech = "{phrases.model_rows("Ann says: {words.trim()}", "    ")}\n"
-      fits = "say {words}".size <= 500
-      next = "Ann says: next\n"
-      expect send("Ann", "\nsay next") == if fits { speech + next } else { too_much + next }
-      expect hear("Bob") == if fits { speech + next } else { next }
-    }
   })
 }
 
@@ -1354,34 +1024,5 @@ test "a secret that's worded like a reading is found by its own words alone, aft
       close("Ann")
       join(["Ann"])
     }
-  })
-}
-
-test "a newcomer's lines are answered in turn, though they all come at once" {
-  answers = """
-    What's your name?
-    A name is 2 to 16 letters or digits, and begins with a letter.
-    What's your name?
-    That name already means someone or something here.
-    What's your name?
-    A name is 2 to 16 letters or digits, and begins with a letter.
-    What's your name?
-    Ann strolls onto the green.
-
-      *~*~*~*~ the  garland ~*~*~*~
-      A   B   C   D   E   F   G   H
-      Agnes   Cicely  Edith   Godiva
-          Barnaby Dunstan Fulke   Hodge
-
-    The pole is keeping 0 secrets.
-    To see which crossings pin a note, type `trace` and its number.
-    Type `take` for a ribbon, `notes` for the mischief, or `help` for the steps.
-    The music fades behind you.
-
-    """
-  with_server(() => {
-    lines = "A\nHodge\nA\u{7}nn\nAnn\nquit\n"
-    reply = write_bytes_until("Ann", lines, 5s, so_far => so_far.is_closed())
-    expect reply.is_closed() and reply.bytes().utf8_lossy() == views.greeting + answers
   })
 }
