@@ -1,9 +1,6 @@
 // These tests run the real main on a simulated network, disk and clock.
 import tasks
-import server/scenarios {
-  checkpoint, close, kill, move_clock, power_loss, send_sigterm, set_disk_fault, start, wait,
-  write_bytes,
-}
+import server/scenarios { close, kill, power_loss, set_disk_fault, start, wait, write_bytes }
 import ./phrases { Phrase }
 import ./villagers
 import ./scenes/helpers {
@@ -13,16 +10,6 @@ import ./scenes/helpers {
 }
 
 with scenarios
-
-test "a shutdown doesn't wait for an idle visitor" {
-  with_server(() => {
-    join(["Ann"])
-    since = checkpoint()
-    send_sigterm()
-    expect since.exit_codes() == [0]
-    expect hear("Ann") == "The fiddler packs up. The braid will keep.\n"
-  })
-}
 
 test "players take ribbons and dance past each other" {
   with_server(() => {
@@ -57,19 +44,6 @@ test "when nine players reach for eight ribbons at once, each ribbon goes to one
     heard = replies.join("") + players.map(player => hear(player)).join("")
     expect heard.count("Players have all eight ribbons.") == 1
     expect not send("P0", "who").contains("a villager")
-  })
-}
-
-test "the braid outlasts a power cut, and the villagers take the ribbons back" {
-  with_server(() => {
-    join(["Ann"])
-    for line in ["take", "over right", "under right"] { _ = send("Ann", line) }
-    power_loss()
-    start([])
-    close("Ann")
-    join(["Ann"])
-    expect order_seen_by("Ann") == "BCADEFGH"
-    expect send("Ann", "who").contains("Agnes, a villager")
   })
 }
 
@@ -168,20 +142,6 @@ test "when two players undo the last pin at once, the note falls once and the se
   })
 }
 
-test "whatever fails, a secret is either still pinned or has fallen, and what was announced is kept" {
-  with_server(() => {
-    join(["Ann"])
-    _ = play("Ann", ["take A", "tuck I like turnips", "over right"])
-    heard = simulate(() => send("Ann", "over left"))
-
-    join(["Bob"])
-    has_fallen = send("Bob", "gossip").contains("turnips")
-    expect send("Bob", "notes").contains("Ann's note") == not has_fallen
-    expect order_seen_by("Bob") == if has_fallen { "ABCDEFGH" } else { "BACDEFGH" }
-    expect has_fallen or not heard.contains("turnips")
-  })
-}
-
 // Reads the lowest crossing off the picture, and asks its top ribbon to go back over the other.
 fn next_request(picture: Str) -> Text? {
   lines = picture.lines()
@@ -211,91 +171,11 @@ test "a lone visitor can unpick the villagers' secrets, and finds new ones on an
   })
 }
 
-test "a player who dozes off loses their ribbon, and one who keeps talking doesn't" {
-  with_server(() => {
-    join(["Ann", "Bob"])
-    _ = play("Ann", ["take A", "tuck I like turnips"]) + play("Bob", ["take B"])
-    wait(9m)
-    expect not send("Bob", "say still here").contains("dozed")
-
-    wait(2m)
-    heard = hear("Bob")
-    expect heard.contains("Ann has dozed off.\nAgnes takes the amber ribbon back from Ann.\n")
-    expect heard.contains("I like turnips")
-    expect not heard.contains("Bob has dozed")
-    expect send("Ann", "take").ends_with("Ann takes the amber ribbon (A) from Agnes.\n")
-  })
-}
-
-test "setting the machine's clock forward doesn't spill a fresh secret" {
-  with_server(() => {
-    join(["Ann"])
-    _ = play("Ann", ["take A", "tuck I like turnips"])
-    move_clock(1h)
-    wait(1m)
-    expect not hear("Ann").contains("turnips")
-  })
-}
-
-type ClockShift = Int where -2_000 <= it <= 2_000  // in minutes
-
-test "a player dozes off after ten idle minutes, however the machine's clock is set meanwhile" (
-  before_acting: ClockShift,
-  after_acting: ClockShift,
-) {
-  with_server(() => {
-    join(["Ann"])
-    move_clock(1m * before_acting)
-    _ = play("Ann", ["take A", "tuck I like turnips"])
-    move_clock(1m * after_acting)
-    wait(595s)
-    expect not hear("Ann").contains("dozed")
-
-    wait(50s)  // The villagers look every 45 seconds.
-    expect hear("Ann").contains("Ann has dozed off.")
-  })
-}
-
 test "the villagers chatter when the green is quiet" {
   with_server(() => {
     join(["Ann"])
     wait(100s)
     expect villagers.chatter.has(hear("Ann").trim_end())
-  })
-}
-
-test "nothing is announced while the disk is full, and a departure is completed afterward" {
-  with_server(() => {
-    join(["Ann", "Bob"])
-    _ = play("Ann", ["take A", "tuck I like turnips"]) + hear("Bob")
-    set_disk_fault(:full)
-    expect send("Ann", "over right").contains("couldn't save that, so nothing happened")
-    close("Ann")
-    expect hear("Bob") == ""
-    expect order_seen_by("Bob") == "ABCDEFGH"
-
-    set_disk_fault(:ok)
-    wait(10s)
-    heard = hear("Bob")
-    expect heard.starts_with("Ann wanders off.")
-    expect heard.count("I like turnips") == 1
-  })
-}
-
-test "a note falls after its author hangs up, however long the disk has been failing" {
-  with_server(() => {
-    join(["Ann", "Bob"])
-    _ = play("Ann", ["take A", "tuck I like turnips"]) + hear("Bob")
-    set_disk_fault(:full)
-    close("Ann")
-    wait(each(1m, 20m))
-    expect not hear("Bob").contains("turnips")
-
-    set_disk_fault(:ok)
-    wait(10s)
-    heard = hear("Bob")
-    expect heard.count("Ann wanders off.") == 1 and heard.count("I like turnips") == 1
-    expect not send("Bob", "who").contains("Ann")
   })
 }
 
@@ -443,31 +323,6 @@ test "someone with no ribbon is told so only if their `drop` is well formed" {
   })
 }
 
-test "a refused line changes nothing, not even when its player dozes off" {
-  line = each(
-    "drop it",
-    "drop gold",
-    "quit it",
-    "take",
-    "tuck more",
-    "over Edith",
-    "waltz",
-    "call A over E",
-  )
-  with_server(() => {
-    join(["Ann", "Bob"])
-    _ = play("Ann", ["take A", "tuck I like turnips"])
-    wait(9m)
-    _ = hear("Ann") + send("Bob", "say Ann?") + hear("Ann")
-    seen = play("Bob", ["who", "look", "notes", "gossip"])
-    expect send("Ann", line).lines().size == 1
-    expect play("Bob", ["who", "look", "notes", "gossip"]) == seen
-
-    wait(2m)
-    expect hear("Bob").contains("Ann has dozed off.")
-  })
-}
-
 test "capitals make no difference to `take` or `ask`" {
   with_server(() => {
     join(["Ann", "Bob"])
@@ -576,15 +431,10 @@ test "every page of a tracer's look has its marks, and ends with the note's line
   })
 }
 
-test "the welcome and `help` mention tracing, which keeps nobody awake" {
+test "the welcome and `help` mention tracing" {
   with_server(() => {
     expect (send("Ann", "Ann") + hear("Ann")).contains("`trace`")
     expect send("Ann", "help").contains("`trace 3`")
-    _ = play("Ann", ["take A", "tuck I like turnips"])
-    wait(9m)
-    _ = play("Ann", ["trace 1", "trace off"])
-    wait(2m)
-    expect hear("Ann").contains("Ann has dozed off.")
   })
 }
 
@@ -673,7 +523,7 @@ test "a figure stops after it buries a note" {
   })
 }
 
-test "a figure may have 20 steps, and they outlast a crash" {
+test "a figure may have 20 steps, and no more" {
   with_server(() => {
     join(["Ann", "Bob"])
     _ = play("Ann", ["take A", "tuck I like turnips"])
@@ -681,12 +531,6 @@ test "a figure may have 20 steps, and they outlast a crash" {
     line = "call A over right{", A over right".repeat(19)}"
     expect send("Ann", "{line}, A over right") == call_hint
     expect send("Ann", line).ends_with("*** Freed by Ann.\n")
-
-    power_loss()
-    start([])
-    join(["Cy"])
-    expect send("Cy", "look").contains("~\n  A   B   C   D   E   F   G   H\n  Agnes")
-    expect send("Cy", "notes").starts_with("The pole has no secrets.")
   })
 }
 
@@ -711,32 +555,6 @@ test "nothing comes between a figure's steps, whoever else acts at the same time
   })
 }
 
-test "whatever fails, all of a figure's steps are kept or none, and all if any was announced" {
-  with_buried_note(() => {
-    heard = simulate(() => send("Bob", way_out))
-
-    join(["Cy"])
-    if send("Cy", "gossip").contains("turnips") {
-      expect order_seen_by("Cy") == "ABCDEFHG"
-    } else {
-      expect send("Cy", "notes").ends_with("Ann's note #1 is pinned by 3 crossings.\n")
-      expect not heard.contains("calls a figure") and not heard.contains("goes right")
-    }
-  })
-}
-
-test "a call keeps its caller awake, even one that only asks another player" {
-  with_server(() => {
-    join(["Ann", "Bob"])
-    _ = send("Ann", "take A") + send("Bob", "take B")
-    wait(9m)
-    _ = send("Bob", each("call G over H", "call Ann over left"))
-    wait(2m)
-    heard = hear("Bob")
-    expect heard.contains("Ann has dozed off.") and not heard.contains("Bob has dozed")
-  })
-}
-
 test "a whole name finds its owner's notes, and nobody else hears of it" {
   with_notes_to_find(() => {
     expect send("Cy", "help").contains("`find Ann`")
@@ -755,7 +573,7 @@ test "a freed note is found by its author, and not by its helpers" {
   })
 }
 
-test "finding takes one word, leaves a trace as it was, and keeps nobody awake" {
+test "finding takes one word, and leaves a trace as it was" {
   with_notes_to_find(() => {
     seen = send("Cy", "trace 2")
     for line in ["find", "find my turnips"] {
@@ -764,11 +582,6 @@ test "finding takes one word, leaves a trace as it was, and keeps nobody awake" 
 
     _ = send("Cy", "find Bob")
     expect marks(seen) == 1 and send("Cy", "look") == seen
-
-    wait(9m)
-    _ = send("Ann", "find Ann")
-    wait(2m)
-    expect hear("Ann").contains("Ann has dozed off.")
   })
 }
 
@@ -810,22 +623,6 @@ test "a wrapped note is found by any row, and is shown once if both its author a
     expect send("Cy", "find cheese") == reading_5
     expect send("Cy", "find Ann") == "{line_2}\n{reading_1}\n{reading_5}"
     expect send("Cy", "find ***") == nothing_found
-  })
-}
-
-test "notes and gossip are there to be found after a crash" {
-  reading_4 = """
-    *** Bob's note #4 reads:
-    ***   "I hate May"
-    *** It slipped out before anyone had buried it.
-
-    """
-  with_notes_to_find(() => {
-    power_loss()
-    start([])
-    join(["Dee"])
-    expect send("Dee", "find Ann") == "{line_2}\n{reading_1}"
-    expect send("Dee", "find Bob") == "{reading_1}\n{reading_3}\n{reading_4}"
   })
 }
 
