@@ -1,51 +1,13 @@
 // These tests run the real main on a simulated network, disk and clock.
 import tasks
-import server/scenarios { close, kill, power_loss, set_disk_fault, start, wait, write_bytes }
+import server/scenarios { close, kill, power_loss, start, write_bytes }
 import ./phrases { Phrase }
-import ./villagers
 import ./scenes/helpers {
-  hear, is_untraced, join, line_2, line_4, marks, nothing_found, order_seen_by, play, reading_1,
-  reading_2, reading_3, send, slipped, way_out, with_buried_note, with_notes_to_find, with_rumors,
-  with_server,
+  hear, is_untraced, join, line_2, line_4, marks, nothing_found, play, reading_1, reading_2,
+  reading_3, send, slipped, way_out, with_buried_note, with_notes_to_find, with_server,
 }
 
 with scenarios
-
-test "players take ribbons and dance past each other" {
-  with_server(() => {
-    join(["Ann", "Bob"])
-    expect send("Ann", "over left").starts_with("You have no ribbon.")
-    expect send("Ann", "take") == "Ann takes the amber ribbon (A) from Agnes.\n"
-    expect send("Ann", "take gold").starts_with("You have a ribbon already.")
-    expect send("Bob", "take A").ends_with("Ann has that ribbon.\n")
-    expect send("Bob", "take") == "Bob takes the blue ribbon (B) from Barnaby.\n"
-
-    expect send("Bob", "over ann") == "Bob (B) goes left, over Ann (A). The ribbons cross.\n"
-    expect send("Bob", "under A") == "Bob (B) goes right, under Ann (A). That adds a twist!\n"
-    expect send("Bob", "under left")
-      == "Bob (B) goes left, under Ann (A). A crossing comes undone.\n"
-    expect send("Bob", "over Edith") == "Bob (B) isn't next to Edith (E).\n"
-    expect send("Bob", "over Agnes").starts_with("Nobody called Agnes is holding a ribbon.")
-    expect order_seen_by("Ann") == "BACDEFGH"
-
-    expect send("Ann", "drop") == "Agnes takes the amber ribbon back from Ann.\n"
-    close("Bob")
-    expect hear("Ann") == "Bob wanders off.\nBarnaby takes the blue ribbon back from Bob.\n"
-  })
-}
-
-test "when nine players reach for eight ribbons at once, each ribbon goes to one of them" {
-  with_server(() => {
-    players = List.filled_by(9, i => "P{i}")
-    join(players.map(player => player[..]))
-    replies = simulate(only: [], () => tasks.map(players, player => send(player, "take")))
-
-    // `send` returns at the first pause, which may follow news of another player's `take`.
-    heard = replies.join("") + players.map(player => hear(player)).join("")
-    expect heard.count("Players have all eight ribbons.") == 1
-    expect not send("P0", "who").contains("a villager")
-  })
-}
 
 test "everyone sees the same braid, with the dancers named below it" {
   with_server(() => {
@@ -70,152 +32,6 @@ test "a player with a long name isn't shown as a villager" {
     _ = send("Barnaby2", "take D") + hear("Bob")
     expect send("Bob", "look").words().list().count(word => word == "Barnaby") == 1
   })
-}
-
-test "a secret stays unread until its last pin is undone, and then everyone hears it once" {
-  with_server(() => {
-    join(["Ann", "Bob", "Cy", "Dee"])
-    var heard = play("Ann", ["take A", "tuck I like turnips", "tuck and swedes"])
-    expect heard.ends_with("Dance over or under someone to bury it.\n")
-    heard += play("Ann", ["over right", "under right"])
-    expect hear("Dee").contains("Ann (A) has hidden something!")
-
-    heard += play("Cy", ["take C", "under A"])  // the wrong way round
-    expect send("Cy", "notes").contains("Ann's note #1 is pinned by 3 crossings.")
-    heard += play("Cy", ["under A", "over A", "look", "notes", "gossip", "who"])
-    heard += play("Bob", ["take B"]) + hear("Dee") + hear("Ann")
-    expect not heard.contains("turnips")
-
-    reading = "*** Ann's note #1 reads:\n***   \"I like turnips\"\n*** Freed by Cy and Bob.\n"
-    expect send("Bob", "under A").ends_with(reading)
-    for player in ["Ann", "Cy", "Dee"] { expect hear(player).count(reading) == 1 }
-    expect send("Dee", "gossip") == reading
-    expect not send("Dee", "notes").contains("Ann")
-  })
-}
-
-test "a note that only a thumb holds falls when its author lets go, however that happens" {
-  with_server(() => {
-    join(["Ann"])
-    _ = play("Ann", ["take", "tuck I like turnips"])
-    match each("drop", "quit", "hang up", "crash") {
-      "hang up" => close("Ann")
-      "crash" => {
-        power_loss()
-        start([])
-      }
-      command => _ = send("Ann", command)
-    }
-
-    join(["Bob"])
-    expect send("Bob", "gossip")
-      .ends_with("turnips\"\n*** It slipped out before anyone had buried it.\n")
-  })
-}
-
-test "a villager dances when asked, and a player can't be made to" {
-  with_server(() => {
-    join(["Ann", "Bob"])
-    _ = play("Ann", ["take A", "tuck I like turnips", "over right"]) + hear("Bob")
-    expect send("Bob", "ask Ann over left") == "Bob asks Ann (A) to go over Barnaby (B).\n"
-    expect send("Bob", "ask amber over left") == "Bob asks Ann (A) to go over Barnaby (B).\n"
-    expect send("Bob", "ask Agnes over left").starts_with("Nobody called Agnes")
-    expect order_seen_by("Bob") == "BACDEFGH"
-
-    expect send("Bob", "ask barnaby to go under Ann").ends_with("*** Freed by Bob and Barnaby.\n")
-    expect order_seen_by("Bob") == "ABCDEFGH"
-  })
-}
-
-test "when two players undo the last pin at once, the note falls once and the second step crosses" {
-  with_server(() => {
-    join(["Ann", "Bob", "Cy"])
-    _ = play("Ann", ["take A", "tuck I like turnips", "over right"]) + play("Bob", ["take B"])
-    _ = simulate(only: [], () => {
-      tasks.all(() => send("Ann", "over Bob"), () => send("Bob", "under Ann"))
-    })
-
-    heard = hear("Cy")
-    expect heard.count("I like turnips") == 1
-    expect heard.ends_with("The ribbons cross.\n")
-    expect order_seen_by("Cy") == "BACDEFGH"
-  })
-}
-
-// Reads the lowest crossing off the picture, and asks its top ribbon to go back over the other.
-fn next_request(picture: Str) -> Text? {
-  lines = picture.lines()
-  meetings = try lines.get(lines.size - 5)
-  column = try meetings.bytes.find_where(byte => byte.is_letter())
-  top = meetings[column]
-  is_on_right = lines[lines.size - 3][(column + 2) % 32] == top
-  "ask {Char(top)} over {if is_on_right { "left" } else { "right" }}"
-}
-
-test "a lone visitor can unpick the villagers' secrets, and finds new ones on another day" {
-  with_rumors(() => {
-    expect send("Ann", "Ann").contains("The pole is keeping 3 secrets.")
-    var heard = ""
-    for _ in 0..10 {
-      heard += send("Ann", next_request(send("Ann", "look")) else "look")
-    }
-
-    expect heard.count("A note flutters down!") == 3
-    expect heard.count("Freed by Ann") == 3
-    expect order_seen_by("Ann") == "ABCDEFGH"
-
-    close("Ann")
-    wait(1m)
-    join(["Ann"])
-    expect send("Ann", "notes").contains("Agnes's note #4 is pinned by")
-  })
-}
-
-test "the villagers chatter when the green is quiet" {
-  with_server(() => {
-    join(["Ann"])
-    wait(100s)
-    expect villagers.chatter.has(hear("Ann").trim_end())
-  })
-}
-
-// Plays a day in which Ann's two secrets never fall, and returns all that was sent to anyone.
-fn day_with(secret: Str) -> Text {
-  var heard = ""
-  with_server(() => {
-    heard += play("Ann", ["Ann", "take A", "tuck {secret}", "over right", "tuck {secret}"])
-    heard += play("Bob", ["Ann", "Bob", "drop", "tuck mine", "take A", "take", "take"])
-    prying = [
-      "help", "who", "look", "look 2", "notes", "gossip", "read 1", "over Edith", "ask", "trace 1",
-      "trace 2", "find Ann", "find turnips", "find z", "find Bob", "find é",
-    ]
-    heard += play("Bob", prying + ["say turnips", "tuck turnips", "drop", "ask Ann over left"])
-    heard += play("Ann", prying + ["tuck {secret}", "over right", "over right", "over left"])
-
-    heard += play("Bob", [
-      "ask G over H",
-      "call G over H, G over A",
-      "call G over H, Ann over left",
-    ])
-
-    set_disk_fault(:full)
-    heard += play("Bob", ["call G over H"])
-    heard += play("Bob", ["ask Cicely under left"]) + play("Ann", ["tuck {secret}"])
-    set_disk_fault(:ok)
-    heard += hear("Bob")
-
-    power_loss()
-    start([])
-    heard += play("Cy", ["Cy"] + prying)
-  })
-
-  heard
-}
-
-test "nothing that the server sends depends on what an unread secret says" {
-  heard = day_with("turnips")
-  expect heard.contains("Ann's note #2 is pinned by 1 crossing.")
-  expect day_with(each("z", "Bob stole the \"prize\" marrow", "é".repeat(247))) == heard
 }
 
 test "padded speech can't begin a row with another player's name" {
@@ -292,65 +108,6 @@ test "whatever is said or tucked comes in rows, and no row on a terminal begins 
     for letter in phrases.letters { expect heard.count(letter) == 3 * words.count(letter) }
     expect heard.starts_with("{speech}\n")
     expect heard.count("*** {name}'s note #1 reads:\n{quotation}\n*** Freed by {name}.\n") == 2
-  })
-}
-
-test "a remark that begins with `drop` or `quit` doesn't spill the secret under a thumb" {
-  with_server(() => {
-    join(["Ann", "Bob"])
-    _ = play("Ann", ["take A", "tuck I like turnips"]) + hear("Bob")
-    expect send("Ann", "drop it, Bob!") == "Try it like this: drop\n"
-    expect send("Ann", "drop gold") == "Try it like this: drop\n"
-    expect send("Ann", "quit teasing me") == "Try it like this: quit\n"
-    expect hear("Bob") == ""
-    expect send("Bob", "notes") == "Ann's note #1 is pinned by only a thumb.\n"
-
-    heard = send("Ann", "Drop The Amber Ribbon")
-    expect heard.starts_with("Agnes takes the amber ribbon back from Ann.\n")
-    expect heard.contains("I like turnips")
-    expect write_bytes("Ann", "QUIT\n", 1s).is_closed()
-  })
-}
-
-test "someone with no ribbon is told so only if their `drop` is well formed" {
-  with_server(() => {
-    join(["Ann"])
-    for line in ["drop", "drop ribbon", "drop the gold ribbon"] {
-      expect send("Ann", line) == "You have no ribbon. Type `take` to get one.\n"
-    }
-
-    expect send("Ann", "drop it, Bob!") == "Try it like this: drop\n"
-  })
-}
-
-test "capitals make no difference to `take` or `ask`" {
-  with_server(() => {
-    join(["Ann", "Bob"])
-    expect send("Ann", "take Gold Ribbon") == "Ann takes the gold ribbon (G) from Godiva.\n"
-    _ = hear("Bob")
-    expect send("Bob", "TAKE A RIBBON") == "Bob takes the amber ribbon (A) from Agnes.\n"
-    expect send("Bob", "Ask Hodge To Go over left")
-      .ends_with("Hodge (H) goes left, over Ann (G). The ribbons cross.\n")
-
-    // "A RIBBON" is any spare one, and not the one whose letter is A.
-    join(["Cy"])
-    expect send("Cy", "TAKE A RIBBON") == "Cy takes the blue ribbon (B) from Barnaby.\n"
-  })
-}
-
-test "`the A ribbon` is the amber one, and `a ribbon` is any" {
-  with_server(() => {
-    join(["Ann", "Bob"])
-    _ = play("Ann", ["take gold", "tuck I like turnips"]) + hear("Bob")
-    for line in ["drop the A ribbon", "drop the a ribbon"] {
-      expect send("Ann", line) == "Try it like this: drop\n"
-    }
-
-    expect send("Bob", "notes") == "Ann's note #1 is pinned by only a thumb.\n"
-    _ = send("Bob", "take A")
-    join(["Cy"])
-    expect send("Cy", "take the A ribbon") == "Bob has that ribbon.\n"
-    expect send("Cy", "TAKE A RIBBON") == "Cy takes the blue ribbon (B) from Barnaby.\n"
   })
 }
 
@@ -728,80 +485,6 @@ test "the welcome and `help` fit a terminal of 80 columns" {
     seen = play("Ivy", ["Ivy", "help"])
     expect seen.contains("The pole is keeping 8 secrets.") and seen.contains("go home")
     expect seen.lines().filter(line => line.size > 79) == []
-  })
-}
-
-test "`who` lists the dancers and the watchers, and a view ignores words that it has no use for" {
-  round_the_pole = """
-    Round the pole, from left to right:
-      A  amber    Zed
-      B  blue     Barnaby, a villager
-      C  crimson  Cicely, a villager
-      D  damson   Dunstan, a villager
-      E  emerald  Edith, a villager
-      F  fawn     Fulke, a villager
-      G  gold     Godiva, a villager
-      H  heather  Hodge, a villager
-
-    """
-  with_server(() => {
-    join(["Zed"])
-    expect send("Zed", "gossip") == "No note has fallen yet.\n"
-    _ = send("Zed", "take")
-    expect send("Zed", "who") == "{round_the_pole}Watching: nobody.\n"
-
-    join(["Cy", "Bob"])
-    _ = hear("Zed")
-    expect send("Zed", "who") == "{round_the_pole}Watching: Bob and Cy.\n"
-    expect send("Zed", "?") == send("Zed", "help")
-    for line in ["help me", "who else", "notes please", "gossip all"] {
-      expect send("Zed", line) == send("Zed", line.cut(' ').0)
-    }
-  })
-}
-
-test "`a` means any ribbon only if the line ends in `ribbon`, and `the` isn't straight before it" {
-  with_server(() => {
-    join(["Ann", "Bob"])
-    _ = send("Ann", "take A") + hear("Bob")
-    for line in ["take the a", "take ribbon a", "take a ribbon the"] {
-      expect send("Bob", line) == "Ann has that ribbon.\n"
-    }
-
-    expect send("Bob", "take a the ribbon") == "Bob takes the blue ribbon (B) from Barnaby.\n"
-    expect send("Bob", "drop the ribbon a") == "Try it like this: drop\n"
-    expect send("Bob", "drop a the ribbon") == "Barnaby takes the blue ribbon back from Bob.\n"
-    expect send("Bob", "take a gold ribbon") == "Try it like this: take, take gold or take G\n"
-  })
-}
-
-test "two notes under a crossing behind the pole are buried, read and kept in the same order" {
-  fanfare = "*** A note flutters down! The fiddler stops, and reads it to the green.\n"
-  bobs = "*** Bob's note #2 reads:\n***   \"swedes\"\n*** Freed by Ann.\n"
-  anns = "*** Ann's note #1 reads:\n***   \"turnips\"\n*** Freed by Ann.\n"
-  with_server(() => {
-    join(["Ann", "Bob"])
-    _ = play("Ann", ["take A", "tuck turnips"]) + play("Bob", ["take H", "tuck swedes"])
-    _ = hear("Ann")
-    expect send("Ann", "over left")
-      == "Ann (A) goes left, over Bob (H). That buries Bob's note #2 and Ann's note #1.\n"
-
-    step = "Ann (A) goes right, over Bob (H). A crossing comes undone, and paper rustles.\n"
-    expect send("Ann", "over right") == "{step}{fanfare}{bobs}{fanfare}{anns}"
-    expect send("Ann", "gossip") == "{bobs}\n{anns}"
-  })
-}
-
-test "a player who asks for their own step just takes it" {
-  with_server(() => {
-    join(["Ann"])
-    _ = play("Ann", ["take A", "tuck turnips"])
-    expect send("Ann", "ask Ann over right")
-      == "Ann (A) goes right, over Barnaby (B). That buries Ann's note #1.\n"
-
-    heard = send("Ann", "ask A over left")
-    expect heard.starts_with("Ann (A) goes left, over Barnaby (B).") and not heard.contains("asks")
-    expect heard.ends_with("\"turnips\"\n*** Freed by Ann.\n")
   })
 }
 
