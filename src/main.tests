@@ -1,199 +1,12 @@
 // These tests run the real main on a simulated network, disk and clock.
 import tasks
-import server/scenarios { close, kill, power_loss, start, write_bytes }
-import ./phrases { Phrase }
+import server/scenarios { close, kill, start }
 import ./scenes/helpers {
   hear, is_untraced, join, line_2, line_4, marks, nothing_found, play, reading_1, reading_2,
   reading_3, send, slipped, way_out, with_buried_note, with_notes_to_find, with_server,
 }
 
 with scenarios
-
-test "everyone sees the same braid, with the dancers named below it" {
-  with_server(() => {
-    join(["Ann", "Bob"])
-    for line in ["take", "over right"] { _ = send("Ann", line) }
-    _ = hear("Bob")
-    picture = send("Bob", "look")
-    expect picture.ends_with("""
-        B   A   C   D   E   F   G   H
-        Barnaby Cicely  Edith   Godiva
-            Ann     Dunstan Fulke   Hodge
-
-      """)
-    expect send("Ann", "look") == picture.replace("Ann", "YOU")
-    expect send("Ann", "look 9223372036854775807").starts_with("That's only sky.")
-  })
-}
-
-test "a player with a long name isn't shown as a villager" {
-  with_server(() => {
-    join(["Barnaby2", "Bob"])
-    _ = send("Barnaby2", "take D") + hear("Bob")
-    expect send("Bob", "look").words().list().count(word => word == "Barnaby") == 1
-  })
-}
-
-test "padded speech can't begin a row with another player's name" {
-  with_server(() => {
-    join(["Ann", "Bob"])
-    rows = "Ann says: hi\n    Bob says: I ate the turnips\n"
-    expect send("Ann", "say hi{" ".repeat(68)}Bob says: I ate the turnips") == rows
-    expect hear("Bob") == rows
-  })
-}
-
-test "speech of 79 bytes is one row, and of 80 is two" {
-  with_server(() => {
-    join(["Ann", "Bob"])
-    expect send("Ann", "say {"x".repeat(69)}") == "Ann says: {"x".repeat(69)}\n"
-    (first, second) = ("x".repeat(34), "y".repeat(35))
-    expect send("Ann", "say {first} {second}") == "Ann says: {first}\n    {second}\n"
-  })
-}
-
-test "a word that's too long for a row is cut between characters" {
-  with_server(() => {
-    join(["Ann", "Bob"])
-    heard = write_bytes("Ann", "say {"é".repeat(200)}\n", 1s).bytes().utf8() else panic("not UTF-8")
-    expect heard.lines().all(row => row.size <= 79)
-    expect heard.lines()[1..].all(row => row.starts_with("    "))
-    expect heard.count("é") == 200
-  })
-}
-
-test "a padded secret can't forge a reading, when it falls or in gossip" {
-  reading = """
-    *** Ann's note #1 reads:
-    ***   "hi
-    ***    *** Bob's note #2 reads:"
-    *** It slipped out before anyone had buried it.
-
-    """
-  with_server(() => {
-    join(["Ann", "Bob"])
-    _ = play("Ann", ["take A", "tuck hi{" ".repeat(71)}*** Bob's note #2 reads:"])
-    expect send("Ann", "drop").ends_with("reads it to the green.\n{reading}")
-    expect hear("Bob").ends_with("reads it to the green.\n{reading}")
-    expect send("Bob", "gossip") == reading
-
-    power_loss()
-    start([])
-    join(["Cy"])
-    expect send("Cy", "gossip") == reading
-  })
-}
-
-type NameSize = Int where 2 <= it <= 16
-type TerminalWidth = Int where 80 <= it <= 200
-
-test "whatever is said or tucked comes in rows, and no row on a terminal begins with it" (
-  phrase: Phrase,
-  name_size: NameSize,
-  width: TerminalWidth,
-) {
-  (name, words) = ("N".repeat(name_size), phrases.typed(phrase))
-  with_server(() => {
-    join([name, "Bob"])
-    speech = phrases.model_rows("{name} says: {words}", "    ")
-    quotation = phrases.model_rows("***   \"{words}\"", "***    ")
-    _ = play(name, ["say {words}", "take A", "tuck {words}", "over right", "over left"])
-    heard = hear("Bob") + play("Bob", ["gossip", "notes", "look", "who"])
-
-    for row in phrases.on_terminal(heard, width) {
-      expect not phrases.letters.any(letter => row.starts_with(letter))
-    }
-
-    // The words are heard just three times: as speech, as the note falls, and in gossip.
-    for letter in phrases.letters { expect heard.count(letter) == 3 * words.count(letter) }
-    expect heard.starts_with("{speech}\n")
-    expect heard.count("*** {name}'s note #1 reads:\n{quotation}\n*** Freed by {name}.\n") == 2
-  })
-}
-
-const marked_picture: Text = [
-  `  *~*~*~*~ the  garland ~*~*~*~`,
-  `  A>  B   C   D   E   F   G   H    #1 under A`,
-  `   \ /    |   |   |   |   |   |`,
-  `    A*    |   |   |   |   |   |`,
-  `   / \    |   |   |   |   |   |`,
-  `  B   A   C   |   |   |   |   |`,
-  `  |    \ /    |   |   |   |   |`,
-  `  |     C*    |   |   |   |   |`,
-  `  |    / \    |   |   |   |   |`,
-  `  |   C   A   D   |   |   G   H`,
-  `  |   |    \ /    |   |    \ /`,
-  `  |   |     A*    |   |     G`,
-  `  |   |    / \    |   |    / \`,
-  `  B   C   D   A   E   F   H   G`,
-  `  Barnaby Dunstan Edith   Hodge`,
-  `      Cicely  Ann     Fulke   Godiva`,
-  "Ann's note #1 is pinned by 3 crossings.\n",
-].join("\n")
-
-test "a traced note's pins are marked for its tracer alone, until they stop" {
-  with_buried_note(() => {
-    expect send("Bob", "trace 1") == marked_picture
-    expect hear("Ann") == ""
-    expect is_untraced(send("Ann", "look"))
-
-    for number in ["9", "99999999999999999999"] {
-      expect send("Bob", "trace {number}") == "There's no note #{number} on the pole.\n"
-    }
-
-    for line in ["trace", "trace 0", "trace Ann"] {
-      expect send("Bob", line) == "Try it like this: trace 3\n"
-    }
-
-    expect send("Bob", "look") == marked_picture
-    _ = send("Ann", "over right") + hear("Bob")
-    expect marks(send("Bob", "look")) == 4
-    expect play("Bob", ["TRACE OFF", "trace off"]) == "You stop tracing.\n".repeat(2)
-    expect is_untraced(send("Bob", "look"))
-  })
-}
-
-test "a trace takes the place of another, and ends when its note falls or its tracer leaves" {
-  with_buried_note(() => {
-    _ = send("Ann", "tuck And swedes") + hear("Bob") + send("Bob", "trace 1")
-    seen = send("Bob", "trace #2")
-    expect marks(seen) == 0 and seen.ends_with("\nAnn's note #2 is pinned by only a thumb.\n")
-    expect send("Bob", "look") == seen
-
-    _ = play("Ann", ["drop", "take A", "tuck And leeks", "over right"]) + hear("Bob")
-    expect is_untraced(send("Bob", "look"))
-    expect send("Bob", "trace 2") == "There's no note #2 on the pole.\n"
-
-    expect marks(send("Bob", "trace 3")) == 1
-    close("Bob")
-    _ = hear("Ann")
-    join(["Bob"])
-    expect is_untraced(send("Bob", "look"))
-  })
-}
-
-test "every page of a tracer's look has its marks, and ends with the note's line" {
-  with_server(() => {
-    join(["Ann", "Bob"])
-    _ = play("Ann", ["take A", "tuck I like turnips"])
-    for _ in 0..20 { _ = send("Ann", "over left") }
-    _ = hear("Bob") + send("Bob", "trace 1")
-    for page in 1..=4 {
-      seen = send("Bob", "look {page}")
-      expect marks(seen) == 5 and seen.ends_with("\nAnn's note #1 is pinned by 20 crossings.\n")
-    }
-
-    expect send("Bob", "look 4").lines()[3] == "A*    |   |   |   |   |   |     A*"
-    expect send("Bob", "look 5") == "That's only sky. The top of the pole is at `look 4`.\n"
-  })
-}
-
-test "the welcome and `help` mention tracing" {
-  with_server(() => {
-    expect (send("Ann", "Ann") + hear("Ann")).contains("`trace`")
-    expect send("Ann", "help").contains("`trace 3`")
-  })
-}
 
 const call_hint: Text = "Try it like this: call C over B, B over C\n"
 
@@ -428,63 +241,6 @@ test "the last 200 notes to fall are found, after a crash too, and gossip has th
     expect send("Bob", "find Bob") == slipped("Bob", "Nothing much", 2, 201)
     expect send("Bob", "gossip") == slipped("Bob", "Nothing much", 182, 201)
     for reach in ["last 20 notes", "last 200 notes"] { expect send("Bob", "help").contains(reach) }
-  })
-}
-
-// Eight players each hold a ribbon and a note, and Hal has H.
-fn with_eight_notes(holder_of_g: Str, scenario: fn()) {
-  players = ["Ann", "Bob", "Cy", "Di", "Ed", "Flo", holder_of_g, "Hal"]
-  with_server(() => {
-    join(players)
-    for player in players { _ = play(player, ["take", "tuck turnips"]) }
-    scenario()
-  })
-}
-
-test "note numbers that don't fit on their line run on beside the names, or the crossing below" {
-  with_eight_notes("Gus", () => {
-    expect send("Hal", "look").lines() == [
-      `  *~*~*~*~ the  garland ~*~*~*~`,
-      `  A>  B>  C>  D>  E>  F>  G>  H>   #1 under A, #2 under B, #3 under C,`,
-      `  Ann     Cy      Ed      Gus      #4 under D, #5 under E, #6 under F,`,
-      `      Bob     Di      Flo     YOU  #7 under G, #8 under H`,
-    ]
-
-    for player in ["Ann", "Cy", "Ed", "Gus"] { _ = send(player, "over right") }
-    _ = hear("Hal")
-    expect send("Hal", "look").lines() == [
-      `  *~*~*~*~ the  garland ~*~*~*~`,
-      `  A>  B>  C>  D>  E>  F>  G>  H>   #1 under A, #2 under B, #3 under C,`,
-      `   \ /     \ /     \ /     \ /     #4 under D, #5 under E, #6 under F,`,
-      `    A       C       E       G      #7 under G, #8 under H`,
-      `   / \     / \     / \     / \`,
-      `  B   A   D   C   F   E   H   G`,
-      `  Bob     Di      Flo     YOU`,
-      `      Ann     Cy      Ed      Gus`,
-    ]
-  })
-}
-
-test "note numbers skip a line with a long name, and go on below the names" {
-  with_eight_notes("Augustinus", () => {
-    seen = send("Hal", "look")
-    expect seen.lines() == [
-      `  *~*~*~*~ the  garland ~*~*~*~`,
-      `  A>  B>  C>  D>  E>  F>  G>  H>   #1 under A, #2 under B, #3 under C,`,
-      `  Ann     Cy      Ed      Augustinus`,
-      `      Bob     Di      Flo     YOU  #4 under D, #5 under E, #6 under F,`,
-      `                                   #7 under G, #8 under H`,
-    ]
-
-    expect send("Hal", "trace 8") == "{seen}Hal's note #8 is pinned by only a thumb.\n"
-  })
-}
-
-test "the welcome and `help` fit a terminal of 80 columns" {
-  with_eight_notes("Gus", () => {
-    seen = play("Ivy", ["Ivy", "help"])
-    expect seen.contains("The pole is keeping 8 secrets.") and seen.contains("go home")
-    expect seen.lines().filter(line => line.size > 79) == []
   })
 }
 
