@@ -21,6 +21,12 @@ const dawn = MonotonicTime.distant_past()
 
 fn visit_of(player: Player) -> VisitId { VisitId(u64(Int(player))) }
 
+fn green_with_players() -> Green {
+  var green = Green.new()
+  for player in Player.all { arrive(edit green, visit_of(player), player.name, dawn) }
+  green
+}
+
 fn request_of(ribbon: Ribbon, pass: Pass, side: Side) -> Request {
   Request { dancer: ribbon.name, move: Move { pass, neighbor: :on(side) } }
 }
@@ -54,17 +60,23 @@ fn attempt(edit green: Green, player: Player, deed: Deed, secret: Str) fails Ref
   perform(edit green, visit_of(player), action, dawn)
 }
 
+// Returns what the player is told, if the deed is refused.
+fn reply_to(edit green: Green, player: Player, deed: Deed, secret: Str) -> Text {
+  var draft = copy green
+  attempt(edit draft, player, deed, secret) catch refusal { return refusal.message() }
+  green = draft
+  ""
+}
+
+// ## Secrecy
+
 test "whatever players do, each secret is either unseen on the pole or was read aloud once" (
   deeds: Deeds,
 ) {
-  var green = Green.new(), tucked = List<Text>()
-  for player in Player.all { arrive(edit green, visit_of(player), player.name, dawn) }
-
+  var green = green_with_players(), tucked = List<Text>()
   for turn, (player, deed) in deeds {
-    var draft = copy green
-    attempt(edit draft, player, deed, "<{turn}>") catch _ { continue }
-    green = draft
-    if deed is :tuck { tucked.push("<{turn}>") }
+    refusal = reply_to(edit green, player, deed, "<{turn}>")
+    if deed is :tuck and refusal.is_empty() { tucked.push("<{turn}>") }
 
     // Only a player's thumb can hold a note.
     for place, note in green.braid.held {
@@ -101,14 +113,6 @@ fn all_seen(green: Green) -> Text {
   seen
 }
 
-// Returns what the player is told, if the deed is refused.
-fn reply_to(edit green: Green, player: Player, deed: Deed, secret: Str) -> Text {
-  var draft = copy green
-  attempt(edit draft, player, deed, secret) catch refusal { return refusal.message() }
-  green = draft
-  ""
-}
-
 // The two have no word, length or order in common. The second world's are all the same.
 fn first_wording(number: Int) -> Text { "<{number}>" }
 const second_wording: Text = "Zounds, {"turnips ".repeat(60)}!"
@@ -129,12 +133,7 @@ fn reworded(seen: Text, green: Green, tucked: Int) -> Text {
 test "two greens whose unread secrets differ can't be told apart, whatever players do" (
   deeds: Deeds,
 ) {
-  var first = Green.new(), second = Green.new(), tucked = 0
-  for player in Player.all {
-    arrive(edit first, visit_of(player), player.name, dawn)
-    arrive(edit second, visit_of(player), player.name, dawn)
-  }
-
+  var first = green_with_players(), second = green_with_players(), tucked = 0
   opening: List<(Player, Deed)> = [(:ann, :take_ribbon(0)), (:ann, :tuck), (:bob, :take_ribbon(1))]
   for (player, deed) in opening + deeds {
     refusal = reply_to(edit first, player, deed, first_wording(tucked + 1))
@@ -143,6 +142,8 @@ test "two greens whose unread secrets differ can't be told apart, whatever playe
     expect reworded(all_seen(first), first, tucked) == all_seen(second)
   }
 }
+
+// ## Notes under thumbs
 
 // Whether a line does away with the note under Ann's thumb.
 fn spills(held: Ribbon, line: Str) -> Bool {
@@ -212,6 +213,8 @@ test "no line spills a note under a thumb but a bare `quit`, or a `drop` of that
     }
   }
 }
+
+// ## Figures
 
 // A slow model of Bob's call, made of his `ask`s. Returns what everyone hears, and then what he
 // alone is told.
@@ -296,8 +299,7 @@ test "a figure does and tells just what asking for its steps one by one would" (
   meddling: Meddling,
   slips: Slips,
 ) {
-  var green = Green.new(), figure = List<Request>()
-  for player in Player.all { arrive(edit green, visit_of(player), player.name, dawn) }
+  var green = green_with_players(), figure = List<Request>()
 
   // The figure is the way back, so that it often gets far before a slip or a meddler stops it.
   for (from, pass, toward, has_note) in weave {
@@ -317,8 +319,7 @@ test "a figure does and tells just what asking for its steps one by one would" (
 }
 
 test "a full pole refuses a figure's first step or a later one, as it would an `ask`" {
-  var green = Green.new()
-  for player in Player.all { arrive(edit green, visit_of(player), player.name, dawn) }
+  var green = green_with_players()
   for deed in [Deed.take_ribbon(0), :tuck] { attempt(edit green, :ann, deed, "turnips") }
   for _ in 0..1_000 {
     _ = green.braid.dance(Step { from: 4, pass: :over, toward: :right })

@@ -1,3 +1,4 @@
+import ./helpers { notes_named }
 import ./search
 
 test "a crowd of helpers is thanked by its latest names" {
@@ -23,11 +24,6 @@ test "a full pole takes another note once one has fallen, and only 200 readings 
   expect secrets.readings()[198].contains("\"secret 1\"")
 }
 
-fn Secrets.numbers_found(self, word: Str) -> List<Int> {
-  search.fitting(@readings(), word)
-    .filter_map(reading => (try reading.cut('#').1).cut(' ').0.to_int())
-}
-
 test "a pole that was saved with only 20 readings keeps them until it has 200" {
   var secrets = Secrets.new()
   for _ in 0..25 { _ = secrets.read_aloud(secrets.hide("Bob", "boo")) }
@@ -35,7 +31,8 @@ test "a pole that was saved with only 20 readings keeps them until it has 200" {
 
   for (more, first, last) in [(0, 6, 25), (180, 6, 205), (1, 7, 206)] {
     for _ in 0..more { _ = secrets.read_aloud(secrets.hide("Bob", "boo")) }
-    expect secrets.numbers_found("Bob") == List.filled_by(last - first + 1, i => first + i)
+    found = search.fitting(secrets.readings(), "Bob").join("\n")
+    expect notes_named(found) == List.filled_by(last - first + 1, i => NoteId(first + i))
   }
 }
 

@@ -1,3 +1,4 @@
+import ./helpers { notes_named }
 import ./ring { Place, Ribbon }
 
 // A player's name is their ribbon's letter, and then this many more. With none, a villager has it.
@@ -108,11 +109,6 @@ type Batch = Int where 0 <= it <= 100
 // One author tucks some notes, and then some of those on the pole fall.
 type Spell { author: Author, tucked: Batch, freed: Batch, is_newest_first: Bool }
 type History = List<Spell> where it.size <= 6
-
-// Returns the notes that a reply names, in order.
-fn notes_named(reply: Str) -> List<NoteId> {
-  reply.words().filter_map(word => word.strip_prefix("#")?.to_int()).map(number => NoteId(number))
-}
 
 test "a name finds its author's notes that are unread or among the last 200 to fall" (
   history: History,

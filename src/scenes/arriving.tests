@@ -2,7 +2,7 @@
 import tasks
 import server/scenarios { close, wait, write_bytes, write_bytes_until }
 import ../views
-import ./helpers { hear, join, paste_and_hang_up, send, with_server }
+import ../helpers { hear, join, paste_and_hang_up, send, with_server }
 
 with scenarios
 

@@ -1,7 +1,7 @@
 // Figures: several steps that are called in one line.
 import tasks
 import server/scenarios
-import ./helpers {
+import ../helpers {
   hear, is_untraced, join, marks, play, send, way_out, with_buried_note, with_server,
 }
 

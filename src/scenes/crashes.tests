@@ -1,6 +1,6 @@
 // What's kept when the server stops or crashes, or its disk fails.
 import server/scenarios { checkpoint, close, power_loss, send_sigterm, set_disk_fault, start, wait }
-import ./helpers {
+import ../helpers {
   hear, join, line_2, order_seen_by, play, reading_1, reading_3, send, way_out, with_buried_note,
   with_notes_to_find, with_server,
 }

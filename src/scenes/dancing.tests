@@ -1,7 +1,7 @@
 // Taking ribbons, giving them back and dancing.
 import tasks
 import server/scenarios { close }
-import ./helpers { hear, join, order_seen_by, play, send, with_server }
+import ../helpers { hear, join, order_seen_by, play, send, with_server }
 
 with scenarios
 

@@ -1,6 +1,6 @@
 // Who dozes off and when, and what keeps a player awake.
 import server/scenarios { move_clock, wait }
-import ./helpers { hear, join, play, send, with_notes_to_find, with_server }
+import ../helpers { hear, join, play, send, with_notes_to_find, with_server }
 
 with scenarios
 

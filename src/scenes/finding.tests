@@ -1,6 +1,6 @@
 // Picking out notes by their author or their words.
 import server/scenarios { close, kill, start }
-import ./helpers {
+import ../helpers {
   hear, join, line_2, line_4, marks, nothing_found, play, reading_1, reading_2, reading_3, send,
   slipped, with_notes_to_find, with_server,
 }

@@ -1,6 +1,6 @@
 // What becomes of the lines of a player who hangs up, or stops reading.
 import server/scenarios { close, wait, write_bytes }
-import ./helpers { hear, join, Noise, paste_and_hang_up, play, send, slipped, with_server }
+import ../helpers { hear, join, Noise, paste_and_hang_up, play, send, slipped, with_server }
 
 with scenarios
 

@@ -1,7 +1,7 @@
 // Which lines a connection takes, and how fast.
 import server/scenarios { close, wait, write_bytes, write_bytes_until }
 import ../phrases
-import ./helpers { hear, join, Noise, play, send, with_server }
+import ../helpers { hear, join, Noise, play, send, with_server }
 
 with scenarios
 

@@ -1,7 +1,7 @@
 // How a player's own words are wrapped, in speech and in readings.
 import server/scenarios { power_loss, start, write_bytes }
 import ../phrases { Phrase }
-import ./helpers { hear, join, play, send, with_server }
+import ../helpers { hear, join, play, send, with_server }
 
 with scenarios
 

@@ -1,6 +1,6 @@
 // The picture, with its names and its margin.
 import server/scenarios
-import ./helpers { hear, join, play, send, with_server }
+import ../helpers { hear, join, play, send, with_server }
 
 with scenarios
 

@@ -1,7 +1,7 @@
 // When a note falls, and that nothing gives it away before then.
 import tasks
 import server/scenarios { close, power_loss, set_disk_fault, start, write_bytes }
-import ./helpers { hear, join, order_seen_by, play, send, with_server }
+import ../helpers { hear, join, order_seen_by, play, send, with_server }
 
 with scenarios
 

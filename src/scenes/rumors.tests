@@ -1,7 +1,7 @@
 // The villagers' own secrets, and their chatter.
 import server/scenarios { close, wait }
 import ../villagers
-import ./helpers { hear, join, order_seen_by, send, with_rumors, with_server }
+import ../helpers { hear, join, order_seen_by, send, with_rumors, with_server }
 
 with scenarios
 

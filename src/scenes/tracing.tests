@@ -1,6 +1,6 @@
 // Marking the crossings that pin a note.
 import server/scenarios { close }
-import ./helpers { hear, is_untraced, join, marks, play, send, with_buried_note, with_server }
+import ../helpers { hear, is_untraced, join, marks, play, send, with_buried_note, with_server }
 
 with scenarios
 

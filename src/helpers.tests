@@ -1,7 +1,8 @@
-// What the scenes in this folder share. A scene runs the real main on a simulated network, disk and
-// clock.
+// What the tests share. Most of it is for the scenes in src/scenes/, which run the real main on a
+// simulated network, disk and clock.
 import server/scenarios { close, write_bytes, write_bytes_until }
-import ../main
+import ./braid { NoteId }
+import ./main
 
 // ## Where a scene begins
 
@@ -117,6 +118,11 @@ pub fn Noise.line(self) -> List<u8> {
 // Returns the ribbons' letters as `who` lists them.
 pub fn order_seen_by(player: Str) -> Text {
   send(player, "who").lines().filter_map(line => line.strip_prefix("  ")?.first_bytes(1)).join("")
+}
+
+// Returns the notes that a reply names, in order.
+pub fn notes_named(reply: Str) -> List<NoteId> {
+  reply.words().filter_map(word => word.strip_prefix("#")?.to_int()).map(number => NoteId(number))
 }
 
 // Counts the marked crossings. One that's behind the pole is counted at the right edge only.
