@@ -8,38 +8,21 @@ import ctypes
 import os
 import socket
 import struct
-import subprocess
 import sys
 import tempfile
 import time
 from concurrent.futures import ThreadPoolExecutor
+
+sys.path.insert(0, os.path.join(os.path.dirname(__file__), "..", "test"))
+import harness
 
 SO_ATTACH_FILTER, SO_DETACH_FILTER = 26, 27
 KEEP_NO_BYTES = ctypes.create_string_buffer(struct.pack("HBBI", 0x06, 0, 0, 0))  # BPF's `ret #0`
 NEVER = float("inf")
 
 
-class Player:
-    def __init__(self, port, name):
-        self.socket = socket.create_connection(("127.0.0.1", port))
-        self.heard = b""
-        self.send(f"{name}\n")
-        assert self.hears(f"{name} strolls onto the green."), self.heard
-
-    def send(self, text):
-        self.socket.sendall(text.encode())
-
-    def hears(self, text, within=5):
-        deadline = time.monotonic() + within
-        while text.encode() not in self.heard and (left := deadline - time.monotonic()) > 0:
-            self.socket.settimeout(left)
-            try:
-                more = self.socket.recv(1 << 20)
-            except socket.timeout:
-                break
-            assert more, "the server hung up"
-            self.heard += more
-        return text.encode() in self.heard
+class Player(harness.Player):
+    patience = 5
 
     def lose_network(self):
         time.sleep(0.5)  # for her end to acknowledge what it has
@@ -70,18 +53,18 @@ LAST_WORDS = {
 }
 
 
-def lost_for_good(port, ann, bob, quiet_for, after=0, last_words="nothing"):
+def lost_for_good(server, ann, bob, quiet_for, after=0, last_words="nothing"):
     ann.send(LAST_WORDS[last_words])
     assert not bob.sees_ann_go(after, NEVER)
     ann.lose_network()
     assert bob.sees_ann_go(180, quiet_for), "Ann is still here after three minutes"
     assert bob.hears('"lost wifi"')
-    again = Player(port, "Ann")
+    again = Player(server).join("Ann")
     again.send("take A\n")
     assert again.hears("Ann takes the amber ribbon")
 
 
-def lost_for_half_a_minute(port, ann, bob, quiet_for, after=0):
+def lost_for_half_a_minute(server, ann, bob, quiet_for, after=0):
     assert not bob.sees_ann_go(after, NEVER)
     ann.lose_network()
     assert not bob.sees_ann_go(30, quiet_for)
@@ -95,7 +78,7 @@ def lost_for_half_a_minute(port, ann, bob, quiet_for, after=0):
     assert ann.hears("That buries Ann's note #1.")
 
 
-def only_listens(port, ann, bob, quiet_for):
+def only_listens(server, ann, bob, quiet_for):
     assert not bob.sees_ann_go(200, quiet_for)
     ann.send("over right\n")
     assert ann.hears("That buries Ann's note #1.")
@@ -122,21 +105,18 @@ CASES = [
 def passes(case):
     """Each case has a server of its own, with a note under Ann's thumb."""
     play, settings = case
-    with tempfile.TemporaryDirectory() as folder:
-        flags = ["--listen", "127.0.0.1:0", "--no-rumors", "--data", f"{folder}/data"]
-        server = subprocess.Popen([os.environ["PROGRAM"], *flags], stdout=subprocess.PIPE)
+    with (
+        tempfile.TemporaryDirectory() as folder,
+        harness.server("--data", f"{folder}/data", port=0) as server,
+    ):
         began, outcome = time.monotonic(), "passed"
         try:
-            port = int(server.stdout.readline().split(b":")[-1])
-            bob, ann = Player(port, "Bob"), Player(port, "Ann")
+            bob, ann = Player(server).join("Bob"), Player(server).join("Ann")
             ann.send("take A\ntuck lost wifi\n")
             assert ann.hears("has hidden something")
-            play(port, ann, bob, **settings)
+            play(server, ann, bob, **settings)
         except (AssertionError, OSError) as failure:
             outcome = f"FAILED with {failure!r}"
-        finally:
-            server.kill()
-            server.wait()
     print(f"{play.__name__} {settings}: {outcome} after {time.monotonic() - began:.0f} s\n", end="")
     return outcome == "passed"
 

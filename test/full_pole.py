@@ -2,40 +2,17 @@
 """Runs the built server at its limits: 200 of the longest secrets under 1,000 crossings, with a
 crowd watching. The server is killed, and then the whole tangle is danced out. Then the pole is
 filled again, and dug out by the longest figures."""
-import os
-import socket
-import subprocess
+import itertools
 
-PORT = int(os.environ["PORT"])
+import harness
+
 NOTES, CROSSINGS, CROWD = 200, 1000, 240
+names = (f"Player{number:010}" for number in itertools.count(1))
 
 
-def start():
-    server = subprocess.Popen(
-        [os.environ["PROGRAM"], "--listen", f"127.0.0.1:{PORT}", "--no-rumors"],
-        stdout=subprocess.PIPE,
-    )
-    assert server.stdout.readline().startswith(b"listening")
-    return server
-
-
-class Player:
-    count = 0
-
-    def __init__(self):
-        Player.count += 1
-        self.name = f"Player{Player.count:010}"
-        self.socket = socket.create_connection(("127.0.0.1", PORT), timeout=60)
-        self.lines = self.socket.makefile(encoding="utf-8")
-        self.socket.sendall(f"{self.name}\r\n".encode())
-
-    def play(self, commands):
-        """Sends the commands, goes home, and returns everything that was heard."""
-        self.socket.sendall("".join(f"{line}\r\n" for line in [*commands, "quit"]).encode())
-        heard = self.lines.read()
-        self.lines.close()
-        self.socket.close()
-        return heard
+def visit(server, commands):
+    """Plays as someone new, and returns everything that they heard."""
+    return harness.Player(server).finish([next(names), *commands])
 
 
 def secret(number):
@@ -48,64 +25,56 @@ def quotation(number):
     return "\n***    ".join([line[:79]] + [line[at : at + 72] for at in range(79, len(line), 72)])
 
 
-def fill_pole():
+def fill_pole(server):
     """Amber goes round and round the pole, so each crossing pins every note before it."""
     for number in range(NOTES):
-        heard = Player().play(["take A", f"tuck {secret(number)}"] + ["over right"] * 5)
+        heard = visit(server, ["take A", f"tuck {secret(number)}"] + ["over right"] * 5)
         assert "That buries" in heard and "xxx" not in heard, heard
 
 
-server = start()
-try:
-    fill_pole()
-    heard = Player().play(["ask A over right", "look 200", "notes"])
+with harness.server() as server:
+    fill_pole(server)
+    heard = visit(server, ["ask A over right", "look 200", "notes"])
     assert "The braid has reached the ground" in heard, heard
     assert "garland" in heard and "#1 under A" in heard, heard
     assert f"note #1 is pinned by {CROSSINGS:,} crossings" in heard, heard
 
-    heard = Player().play(["find secret", f"find player{1:010}"])
+    heard = visit(server, ["find secret", f"find player{1:010}"])
     assert f"No note fits that.\nPlayer{1:010}'s note #1 is pinned by 1,000" in heard, heard
 
-    server.kill()
-    server.wait()
-    server = start()
-
+# That server has been killed, and this one opens what it left.
+with harness.server() as server:
     # Each visit undoes five crossings, so the deepest notes collect the most helpers there can be.
     for number in reversed(range(NOTES)):
         if number == 4:
-            crowd = [Player() for _ in range(CROWD)]
-            for watcher in crowd:
-                while "strolls onto the green" not in watcher.lines.readline():
-                    pass
+            crowd = [harness.Player(server).join(next(names)) for _ in range(CROWD)]
 
-        heard = Player().play(["ask A over left"] * 5)
+        heard = visit(server, ["ask A over left"] * 5)
         assert heard.count("flutters down") == 1 and quotation(number) in heard, heard
 
-    heard = Player().play(["look", "notes", "gossip"])
+    heard = visit(server, ["look", "notes", "gossip"])
     assert "The pole has no secrets" in heard and "and many others" in heard, heard
     assert "~\n  A   B   C   D   E   F   G   H\n" in heard and "\\" not in heard, heard
 
-    heard = Player().play(["find secret"])
+    heard = visit(server, ["find secret"])
     assert all(heard.count(quotation(number)) == 1 for number in range(NOTES)), heard
 
     for watcher in crowd:
-        heard = watcher.play([])
+        heard = watcher.finish([])
         assert all(heard.count(quotation(number)) == 1 for number in range(5)), heard
 
-    fill_pole()
-    heard = Player().play([f"trace {NOTES + 1}", "look 200", "call A over right, A over left"])
+    fill_pole(server)
+    heard = visit(server, [f"trace {NOTES + 1}", "look 200", "call A over right, A over left"])
     assert heard.count(" A*") == 10 and heard.count(f"pinned by {CROSSINGS:,} crossings") == 2, heard
     assert "The braid has reached the ground" in heard and "calls a figure" not in heard, heard
 
     # The other seven take turns to pass amber, so the first figure adds eight helpers to every note.
     for depth in range(CROSSINGS, 0, -20):
         steps = [f"{'BCDEFGH'[(depth - 1 - done) % 7]} to dance under amber" for done in range(20)]
-        heard = Player().play([f"trace {NOTES + 1}", f"call {', '.join(steps)}"])
+        heard = visit(server, [f"trace {NOTES + 1}", f"call {', '.join(steps)}"])
         assert heard.count("comes undone") == 20 and heard.count("flutters down") == 4, heard
 
-    assert "The pole has no secrets" in Player().play(["notes"])
+    assert "The pole has no secrets" in visit(server, ["notes"])
 
     server.terminate()
     assert server.wait(10) == 0
-finally:
-    server.kill()

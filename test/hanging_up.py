@@ -3,65 +3,40 @@
 100 lines of up to 500 bytes, most of which the system still holds when the first reply fails."""
 import fcntl
 import itertools
-import os
 import socket
 import struct
-import subprocess
 import termios
 import time
 
-PORT = int(os.environ["PORT"])
+import harness
+
+RIBBONS = "ABCDEFGH"
 PADDINGS = ["who\n" * 35, f"{'who':500}\n" * 96]
 
 
-def connect():
-    return socket.create_connection(("127.0.0.1", PORT), timeout=60)
-
-
-def lines_through(lines, words):
-    heard = ""
-    while words not in heard:
-        line = lines.readline()
-        assert line, heard
-        heard += line
-    return heard
-
-
-def paste_and_hang_up(ribbon, padding, is_welcomed_first, resets):
-    with connect() as di:
-        name, paste = f"Di{ribbon}\n", f"take {ribbon}\ntuck paste\n{padding}over right\n"
+def paste_and_hang_up(server, ribbon, padding, is_welcomed_first, resets):
+    name, paste = f"Di{ribbon}", f"take {ribbon}\ntuck paste\n{padding}over right\n"
+    di = harness.Player(server)
+    with di.socket:
         if is_welcomed_first:
-            di.sendall(name.encode())
-            with di.makefile() as lines:
-                lines_through(lines, "`help`")
+            di.join(name)
         if resets:
-            di.setsockopt(socket.SOL_SOCKET, socket.SO_LINGER, struct.pack("ii", 1, 0))
-        di.sendall((paste if is_welcomed_first else name + paste).encode())
+            di.socket.setsockopt(socket.SOL_SOCKET, socket.SO_LINGER, struct.pack("ii", 1, 0))
+        di.send(paste if is_welcomed_first else f"{name}\n{paste}")
 
         # Lines that haven't reached the server would be lost on the way.
-        while any(fcntl.ioctl(di, termios.TIOCOUTQ, bytes(4))):
+        while any(fcntl.ioctl(di.socket, termios.TIOCOUTQ, bytes(4))):
             time.sleep(0.001)
 
 
-server = subprocess.Popen(
-    [os.environ["PROGRAM"], "--listen", f"127.0.0.1:{PORT}", "--no-rumors"], stdout=subprocess.PIPE
-)
-try:
-    assert server.stdout.readline().startswith(b"listening")
-    bob = connect()
-    news = bob.makefile()
-    bob.sendall(b"Bob\n")
-    lines_through(news, "`help`")
+with harness.server() as server:
+    bob = harness.Player(server).join("Bob")
+    for ribbon, way in zip(RIBBONS, itertools.product(PADDINGS, [False, True], [False, True])):
+        paste_and_hang_up(server, ribbon, *way)
 
-    for ribbon, way in zip("ABCDEFGH", itertools.product(PADDINGS, [False, True], [False, True])):
-        paste_and_hang_up(ribbon, *way)
+    deadline = time.monotonic() + 60
+    for ribbon in RIBBONS:
+        assert bob.hears(f"Di{ribbon} wanders off.", within=deadline - time.monotonic()), bob.heard
+        assert f"Di{ribbon} ({ribbon}) goes right".encode() in bob.heard, bob.heard
 
-    heard, deadline = "", time.monotonic() + 60
-    while heard.count("wanders off.") < 8:
-        assert time.monotonic() < deadline, heard
-        heard += lines_through(news, "\n")
-        assert "paste" not in heard, heard
-
-    assert all(f"Di{ribbon} ({ribbon}) goes right" in heard for ribbon in "ABCDEFGH"), heard
-finally:
-    server.kill()
+    assert b"paste" not in bob.heard, bob.heard
