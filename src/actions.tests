@@ -1,3 +1,4 @@
+import ./reading_layout
 import ./ring { Pass }
 
 type Player = ann | bob | cy
@@ -122,8 +123,10 @@ fn reworded(seen: Text, green: Green, tucked: Int) -> Text {
   var text = copy seen
   for number in 1..=tucked {
     if not green.braid.notes().has(NoteId(number)) {
-      text =
-        text.replace(wrapping.quotation(first_wording(number)), wrapping.quotation(second_wording))
+      text = text.replace(
+        reading_layout.quotation(first_wording(number)),
+        reading_layout.quotation(second_wording),
+      )
     }
   }
 

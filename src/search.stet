@@ -1,7 +1,7 @@
 // Which readings `find` picks out. A fallen note is saved only as the text that was read aloud.
 part search_rules
 
-import ./wrapping
+import ./reading_layout { is_by, is_headed_by, quoted_rows }
 
 pub fn fitting(readings: [Text], word: Str) -> List<Text> {
   // No reading is altered, repeated or made up.
@@ -18,17 +18,7 @@ pub fn fitting(readings: [Text], word: Str) -> List<Text> {
 }
 
 fn fits(reading: Str, word: Str) -> Bool {
-  is_by(reading, word) or wrapping.quoted_rows(reading).any(row => has_word(row, word))
-}
-
-// A name has no spaces, so it can only match the whole of the author's.
-fn is_by(reading: Str, name: Str) -> Bool {
-  claim every author: Text {
-    if author.equals_no_case_ascii(name) and is_headed_by(reading, author) { result }
-  }
-
-  heading = "*** {name}'s note #"
-  reading.bytes.first_items(heading.size).equals_no_case_ascii(heading)
+  is_by(reading, word) or quoted_rows(reading).any(row => has_word(row, word))
 }
 
 fn has_word(row: [u8], word: [u8]) -> Bool {
@@ -48,8 +38,6 @@ fn is_letter_or_digit(neighbor: u8?) -> Bool {
   neighbor is some(byte) and (byte.is_letter() or byte.is_digit())
 }
 
-expect is_by("*** Ann's note #1 reads:", each("Ann", "aNN"))
-expect not is_by("*** Ann's note #1 reads:", each("An", "nn", "Anne", "Ann's", "note", "***"))
 expect has_word("Hodge's 2nd café", each("hodge", "HODGE'S", "s", "2ND", "caf", "CAFé"))
 expect not has_word("Hodge's 2nd café", each("odge", "Hodge'", "'s", "2", "nd", "é", "cafÉ"))
 expect has_word("aha-ha-ha", "ha-ha")

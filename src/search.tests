@@ -36,7 +36,7 @@ fn model_words(row: Str) -> List<Text> {
 }
 
 fn reading_of(words: Str) -> Text {
-  "*** Ann's note #1 reads:\n{wrapping.quotation(words)}\n*** Freed by Bob."
+  "*** Ann's note #1 reads:\n{reading_layout.quotation(words)}\n*** Freed by Bob."
 }
 
 test "a reading fits just its author's name and the words that they typed, row by row" (

@@ -1,10 +1,6 @@
 // The words that claims about finding use.
 part of search
 
-spec fn is_headed_by(reading: [u8], author: [u8]) -> Bool {
-  ("*** ".bytes + author + "'s note #".bytes).is_prefix_of(reading)
-}
-
 // Whether the word begins here, with no ASCII letter or digit straight before or after it.
 spec fn is_word_at(row: [u8], word: [u8], start: Int) -> Bool {
   end = start + word.size

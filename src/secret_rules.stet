@@ -24,7 +24,7 @@ pub spec fn Secrets.follows(self, before: Secrets) -> Bool {
 // Whether a reading begins with this secret's author, and quotes its words.
 spec fn Secret.is_told_by(self, reading: Str) -> Bool {
   ("*** ".bytes + @author.bytes + "'s note #".bytes).is_prefix_of(reading.bytes)
-    and reading.contains(wrapping.quotation(@words))
+    and reading.contains(reading_layout.quotation(@words))
 }
 
 spec data Thanks { names: List<Text>, has_more: Bool }
@@ -69,7 +69,7 @@ pub spec fn Secrets.has_credited(self, before: Secrets, notes: [NoteId], helpers
 
 // Whether two sets of secrets are the same in all but the words of one unread note.
 pub spec fn Secrets.differs_only_in_words(self, other: Secrets, note: NoteId) -> Bool {
-  identical(@gossip, other.gossip)
+  identical(@fallen, other.fallen)
     and @tucked_count == other.tucked_count
     and @fallen_count == other.fallen_count
     and (every each: NoteId {

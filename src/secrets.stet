@@ -4,8 +4,8 @@ part secret_rules
 import server/store
 import ./braid { NoteId }
 import ./names
+import ./reading_layout
 import ./refusal { Refusal }
-import ./wrapping
 
 pub const max_hidden = 200
 const max_helpers = 100  // Those who helped longest ago are thanked as "many others".
@@ -16,12 +16,15 @@ pub Secret is store.Row
 
 pub type Secrets {
   hidden: store.Table<NoteId, Secret> = store.Table(),
-  gossip: store.Table<Int, Text> = store.Table(),  // The latest readings, in the order they fell.
+
+  // The latest readings, in the order they fell. `find` searches all of them, and `gossip` shows
+  // only the last few.
+  fallen: store.Table<Int, Text> = store.Table(),
   tucked_count: Int = 0,
   fallen_count: Int = 0,
 }
 
-pub Secrets is store.Tables
+pub Secrets is store.Tables { fallen as "gossip" }  // as saved poles have it
 
 pub fn Secrets.new() -> Secrets { Secrets {} }
 
@@ -48,9 +51,9 @@ pub fn Secrets.notes_by(self, name: Str) -> List<NoteId> {
 }
 
 // As in "Ann's note #3".
-pub fn Secrets.title(self, note: NoteId) -> Text { @secret(note).title(note) }
-
-fn Secret.title(self, note: NoteId) -> Text { "{@author}'s note #{Int(note)}" }
+pub fn Secrets.title(self, note: NoteId) -> Text {
+  reading_layout.title(@secret(note).author, note)
+}
 
 pub fn Secrets.hide(edit self, author: Str, words: Str) -> NoteId fails Refusal {
   claim if succeeds { @follows(old self) }
@@ -101,7 +104,7 @@ pub fn Secrets.credit_all(edit self, notes: [NoteId], helpers: [Text]) {
   }
 }
 
-// Returns the reading, which is gossip from then on.
+// Returns the reading, and keeps it among the latest.
 pub fn Secrets.read_aloud(edit self, note: NoteId) -> Text {
   claim @follows(old self)
   claim (old self).is_hidden(note) and not @is_hidden(note)
@@ -109,17 +112,17 @@ pub fn Secrets.read_aloud(edit self, note: NoteId) -> Text {
   claim (old @hidden).row(note) is some(secret) and secret.is_told_by(result)
 
   // The reading is kept as the latest, and so are the 199 before it.
-  claim @fallen_count == old @fallen_count + 1 and @gossip.row(old @fallen_count) == result
+  claim @fallen_count == old @fallen_count + 1 and @fallen.row(old @fallen_count) == result
   claim every earlier: Int {
     if @fallen_count - 200 <= earlier < old @fallen_count {
-      @gossip.row(earlier) == (old @gossip).row(earlier)
+      @fallen.row(earlier) == (old @fallen).row(earlier)
     }
   }
 
   reading = @secret(note).reading(note)
   @hidden.remove(note)
-  @gossip.insert(@fallen_count, reading)
-  @gossip.remove(@fallen_count - max_readings)
+  @fallen.insert(@fallen_count, reading)
+  @fallen.remove(@fallen_count - max_readings)
   @fallen_count += 1
   reading
 }
@@ -135,10 +138,10 @@ fn Secret.reading(self, note: NoteId) -> Text {
     "Freed by {names.in_words(helpers)}."
   }
 
-  "*** {@title(note)} reads:\n{wrapping.quotation(@words)}\n*** {thanks}"
+  reading_layout.compose(@author, note, @words, thanks)
 }
 
-// Returns the latest readings, in the order they fell. An older server saved them unwrapped.
+// Returns the latest readings, in the order they fell.
 pub fn Secrets.readings(self, count: Size = max_readings) -> List<Text> {
-  @gossip.all().values().last_items(count).map(reading => wrapping.saved_reading(reading))
+  @fallen.all().values().last_items(count).map(reading => reading_layout.rewrapped(reading))
 }

@@ -27,7 +27,7 @@ test "a full pole takes another note once one has fallen, and only 200 readings 
 test "a pole that was saved with only 20 readings keeps them until it has 200" {
   var secrets = Secrets.new()
   for _ in 0..25 { _ = secrets.read_aloud(secrets.hide("Bob", "boo")) }
-  for number in 0..5 { secrets.gossip.remove(number) }
+  for number in 0..5 { secrets.fallen.remove(number) }
 
   for (more, first, last) in [(0, 6, 25), (180, 6, 205), (1, 7, 206)] {
     for _ in 0..more { _ = secrets.read_aloud(secrets.hide("Bob", "boo")) }
@@ -36,20 +36,20 @@ test "a pole that was saved with only 20 readings keeps them until it has 200" {
   }
 }
 
-test "gossip that was saved with its quotation on one line is shown in rows" {
+test "a reading that was saved with its quotation on one line is shown in rows" {
   heading = "*** Ann's note #1 reads:"
 
   // Nobody said this, so it stays whole.
   thanks = "*** Freed by {"Somebody, ".repeat(10)}Bob and Cy."
   var secrets = Secrets.new()
-  secrets.gossip.insert(0, "{heading}\n***   \"hi{" ".repeat(71)}*** Bob's note\"\n{thanks}")
+  secrets.fallen.insert(0, "{heading}\n***   \"hi{" ".repeat(71)}*** Bob's note\"\n{thanks}")
   expect secrets.readings() == ["{heading}\n***   \"hi\n***    *** Bob's note\"\n{thanks}"]
 }
 
-test "gossip that was saved with its quotation on one line is searched in its rows" {
+test "a reading that was saved with its quotation on one line is searched in its rows" {
   first = "x".repeat(72)
   var secrets = Secrets.new()
-  secrets.gossip.insert(0, "*** Ann's note #1 reads:\n***   \"{first}tail\"\n*** Freed by Bob.")
+  secrets.fallen.insert(0, "*** Ann's note #1 reads:\n***   \"{first}tail\"\n*** Freed by Bob.")
   [reading] = secrets.readings() else panic("not one reading")
   for word in ["Ann", first, "tail"] { expect search.fitting([reading], word) == [reading] }
   for word in ["Bob", "{first}tail"] { expect search.fitting([reading], word).is_empty() }

@@ -16,38 +16,8 @@ pub fn speech(name: Str, words: Str) -> Text {
   spoken.join("\n")
 }
 
-// The quoted line of a reading.
-pub fn quotation(words: Str) -> Text {
-  claim any sent: List<Text> {
-    result == sent.join("\n")
-      and are_rows_of(sent, "***".bytes, "   \"".bytes + words.bytes + "\"".bytes, "***    ".bytes)
-  }
-
-  rows("***", "   \"{words}\"", "***    ").join("\n")
-}
-
-// Wraps a reading's quotation, if it was saved on one long line.
-pub fn saved_reading(reading: Str) -> Text {
-  lines = reading.split('\n').map(line => {
-    if line.strip_prefix("***   \"")?.strip_suffix("\"") is some(words) {
-      quotation(words)
-    } else {
-      copy line
-    }
-  })
-
-  lines.join("\n")
-}
-
-// Returns what the author typed in each row of a reading's quotation.
-pub fn quoted_rows(reading: Str) -> List<Str> {
-  // Neither the heading nor the thanks has a quotation mark, so the outermost two are the game's.
-  after_opening = reading.cut('"').1 else panic("every reading has a quotation")
-  after_opening.cut_last('"').0.split_text("\n***    ").list()
-}
-
 // The first row begins with `head`, and each later one with `indent`.
-fn rows(head: Str, text: Str, indent: Str) -> List<Text> {
+pub fn rows(head: Str, text: Str, indent: Str) -> List<Text> {
   proved require indent.size <= 75  // This leaves room for any character.
   claim are_rows_of(result, head.bytes, text.bytes, indent.bytes)
   claim terminates

@@ -1,4 +1,5 @@
 import ./phrases
+import ./reading_layout { quotation }
 
 test "two words wrap as in the model, wherever the edge of a row falls" {
   for letter in phrases.letters {
@@ -12,15 +13,6 @@ test "two words wrap as in the model, wherever the edge of a row falls" {
       }
     }
   }
-}
-
-test "a saved reading is shown in the same rows, whether or not it was saved in them" (
-  phrase: phrases.Phrase,
-) {
-  words = phrases.typed(phrase).replace("%", "\"")
-  wrapped = "heading\n{quotation(words)}\nthanks"
-  expect saved_reading("heading\n***   \"{words}\"\nthanks") == wrapped
-  expect saved_reading(wrapped) == wrapped
 }
 
 expect speech("Ann", "well,   well") == "Ann says: well,   well"

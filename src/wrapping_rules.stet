@@ -2,7 +2,7 @@
 part of wrapping
 
 // Whether these are the rows of the line `head + text`.
-spec fn are_rows_of(rows: [Text], head: [u8], text: [u8], indent: [u8]) -> Bool {
+pub spec fn are_rows_of(rows: [Text], head: [u8], text: [u8], indent: [u8]) -> Bool {
   rows.size >= 1
     and (if head.size <= 79 {
       every row in rows { row.size <= 79 }
