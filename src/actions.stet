@@ -1,5 +1,5 @@
 // What players do. Each action edits a draft of the Green, which is discarded if it's refused.
-part figures, secrecy
+part figures, action_rules, figure_rules, secrecy
 
 import ./braid { Braid, NoteId, Outcome }
 import ./commands { Action, Move, Request, View }
@@ -13,6 +13,8 @@ import ./villagers
 import ./wrapping
 
 const time_to_doze_off = 10m
+
+// ## Coming and going
 
 // After a crash the players are gone, so nothing pins the notes that were under their thumbs.
 pub fn open_green(edit green: Green) {
@@ -48,10 +50,6 @@ pub fn leave(edit green: Green, visit: VisitId) {
   green.remove_visitor(visit)
 }
 
-spec fn after_dozing(visitor: Visitor, now: MonotonicTime) -> Visitor {
-  if now - visitor.last_action >= 10m { Visitor { ..visitor, ribbon: none } } else { visitor }
-}
-
 // Otherwise two neighbors who had walked away from their screens could pin a note for good.
 pub fn relieve_dozers(edit green: Green, now: MonotonicTime) {
   claim green.is_as_sound_as(old green)
@@ -80,13 +78,7 @@ pub fn relieve_dozers(edit green: Green, now: MonotonicTime) {
   }
 }
 
-spec fn begins_with_name(line: [u8], name: [u8]) -> Bool { (name + [' ']).is_prefix_of(line) }
-
-spec fn speaks_for_no_other(line: Str, player: Str) -> Bool {
-  begins_with_name(line, player)
-    or (any ribbon: Ribbon { begins_with_name(line, villagers.minder(ribbon)) })
-    or line.starts_with("*** ")
-}
+// ## Actions
 
 pub fn perform(edit green: Green, visit: VisitId, action: Action, now: MonotonicTime)
     fails Refusal {

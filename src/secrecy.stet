@@ -148,12 +148,6 @@ spec fn still_agree(a: Green, b: Green, note: NoteId) -> Bool {
   a.differs_only_in_words(b, note) or not (a.secrets.is_hidden(note) or b.secrets.is_hidden(note))
 }
 
-type Ending<T> = done(T) | refused(Refusal)
-
-fn ending_of<T>(f: fn() -> T fails Refusal) -> Ending<T> {
-  :done(f() catch refusal { return :refused(refusal) })
-}
-
 // ## Steps of the proof
 
 fn begin_in_both(
