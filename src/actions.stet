@@ -1,5 +1,7 @@
 // What players do. Each action edits a draft of the Green, which is discarded if it's refused.
-part figures, action_rules, figure_rules, secrecy
+//
+// Steps are taken in steps.stet, and figures in figures.stet. The other parts are only proofs.
+part steps, figures, action_rules, figure_rules, secrecy
 
 import ./braid { Braid, NoteId, Outcome }
 import ./commands { Action, Move, Request, View }
@@ -164,15 +166,18 @@ pub fn perform(edit green: Green, visit: VisitId, action: Action, now: Monotonic
     }
   }
 
-  if begin(edit green, visit, action, now) is some(turn) { _ = dance(edit green, turn) }
+  if perform_all_but_step(edit green, visit, action, now) is some(turn) {
+    _ = take_turn(edit green, turn)
+  }
 }
 
-// A step that's to be taken. The helpers are credited with each note that it loosens.
-type Turn { ribbon: Ribbon, move: Move, helpers: List<Text> }
-
-// Does all of an action but its step, and returns that if it has one.
-fn begin(edit green: Green, visit: VisitId, action: Action, now: MonotonicTime) -> Turn?
-    fails Refusal {
+// Returns the step that is still to be taken, if the action has one.
+fn perform_all_but_step(
+  edit green: Green,
+  visit: VisitId,
+  action: Action,
+  now: MonotonicTime,
+) -> Turn? fails Refusal {
   green.mark_active(visit, now)
   name = green.visitor(visit).name
   match action {
@@ -277,7 +282,7 @@ fn tuck(edit green: Green, ribbon: Ribbon, words: Str) fails Refusal {
 fn ask(edit green: Green, asker: Text, request: Request, is_in_figure: Bool) -> Turn?
     fails Refusal {
   (ribbon, move) = (green.find_ribbon(request.dancer), request.move)
-  step = step_for(green, ribbon, move)
+  step = step_meant_by(green, ribbon, move)
   passed = green.label(green.braid.ribbon_at(step.to()))
   asking = "{asker} asks {green.label(ribbon)} to go {step.pass.name} {passed}."
   match green.player_holding(ribbon) {
@@ -294,78 +299,4 @@ fn ask(edit green: Green, asker: Text, request: Request, is_in_figure: Bool) -> 
       none
     }
   }
-}
-
-fn dance(edit green: Green, turn: Turn) -> Outcome fails Refusal {
-  // A note falls only if the step freed it, and is then read to the green.
-  claim every note: NoteId {
-    if succeeds and (old green).secrets.is_hidden(note) and not green.secrets.is_hidden(note) {
-      flutter_down(note: note) called
-        and any Braid.dance(_, _) returned :undone(fallen, _) { fallen.has(note) }
-    }
-  }
-
-  claim if succeeds { green.is_as_sound_as(old green) } else { identical(green, old green) }
-
-  outcome = take_step(edit green, turn.ribbon, turn.move)
-  if outcome is :undone(fallen, loosened) {
-    green.secrets.credit_all(loosened, turn.helpers)
-
-    // A crossing lies on at most two notes. src/secrecy.stet couldn't compare two runs of a loop.
-    if fallen.get(0) is some(note) { flutter_down(edit green, note) }
-    if fallen.get(1) is some(note) { flutter_down(edit green, note) }
-  }
-
-  prove if (old green).notes_match() { green.notes_match() }
-  prove every note: NoteId {
-    if green.secrets.is_hidden(note) {
-      green.secrets.author(note) == (old green).secrets.author(note)
-    }
-  }
-
-  prove if (old green).notes_match() {
-    every place in 0..8 {
-      if green.braid.held[place] is some(note) { green.secrets.is_hidden(note) }
-    }
-  }
-
-  proof if (old green).notes_match() { thumbs_stay_put(old green, green) }
-  outcome
-}
-
-fn take_step(edit green: Green, ribbon: Ribbon, move: Move) -> Outcome fails Refusal {
-  step = step_for(green, ribbon, move)
-  passed = green.braid.ribbon_at(step.to())
-  outcome = green.braid.dance(step) catch _ { fail Refusal.pole_is_full }
-  remark: Text = match outcome {
-    :crossed => "The ribbons cross."
-    :twisted => "That adds a twist!"
-    :buried(notes) => "That buries {names.in_words(notes.map(note => green.secrets.title(note)))}."
-    :undone(_, loosened) => {
-      if loosened.is_empty() {
-        "A crossing comes undone."
-      } else {
-        "A crossing comes undone, and paper rustles."
-      }
-    }
-  }
-
-  green.announce(
-    "{green.label(ribbon)} goes {step.toward.name}, {step.pass.name} {green.label(passed)}. {remark}"
-  )
-  outcome
-}
-
-fn step_for(green: Green, ribbon: Ribbon, move: Move) -> Step fails Refusal {
-  from = green.braid.place_of(ribbon)
-  toward = match move.neighbor {
-    :on(side) => side
-    :called(word) => {
-      other = green.find_ribbon(word)
-      Side.all.first_where(side => green.braid.ribbon_at(ring.beside(from, side)) == other)
-        else fail Refusal.not_beside(green.label(ribbon), green.label(other))
-    }
-  }
-
-  Step { from, pass: move.pass, toward }
 }

@@ -117,5 +117,5 @@ fn call_step(edit green: Green, visit: VisitId, request: Request, is_first: Bool
   caller = green.visitor(visit).name
   turn = try ask(edit green, caller, request, is_in_figure: true)
   if is_first { green.announce("{caller} calls a figure.") }
-  dance(edit green, turn)
+  take_turn(edit green, turn)
 }

@@ -77,9 +77,9 @@ pub fn actions_agree(
   other = ending_of(() => perform(edit b, visit, action, now))
 
   // The rest only shows the prover why, by doing the same again in two halves.
-  match begin_in_both(edit trial_a, edit trial_b, note, visit, action, now).0 {
+  match all_but_step_in_both(edit trial_a, edit trial_b, note, visit, action, now).0 {
     :refused(refusal) => return proof_only(ending == :refused(refusal) and other == ending)
-    :done(some(turn)) => if dance_in_both(edit trial_a, edit trial_b, note, turn).0
+    :done(some(turn)) => if take_turn_in_both(edit trial_a, edit trial_b, note, turn).0
         is :refused(refusal) {
       return proof_only(ending == :refused(refusal) and other == ending)
     }
@@ -150,7 +150,7 @@ spec fn still_agree(a: Green, b: Green, note: NoteId) -> Bool {
 
 // ## Steps of the proof
 
-fn begin_in_both(
+fn all_but_step_in_both(
   edit a: Green,
   edit b: Green,
   note: NoteId,
@@ -165,8 +165,8 @@ fn begin_in_both(
   }
 
   proof secrets.lists_agree(a.secrets, b.secrets, note)
-  ending = ending_of(() => begin(edit a, visit, action, now))
-  other = ending_of(() => begin(edit b, visit, action, now))
+  ending = ending_of(() => perform_all_but_step(edit a, visit, action, now))
+  other = ending_of(() => perform_all_but_step(edit b, visit, action, now))
   prove if action is :say(_) { ending == other }
   prove if action is :take_ribbon(_) { ending == other }
   prove if action is :drop_ribbon(_) { ending == other }
@@ -191,7 +191,7 @@ fn begin_in_both(
   (ending, other)
 }
 
-fn dance_in_both(
+fn take_turn_in_both(
   edit a: Green,
   edit b: Green,
   note: NoteId,
@@ -202,13 +202,13 @@ fn dance_in_both(
   claim if result.0 is :done(_) { still_agree(a, b, note) }
 
   var trial_a = copy a, trial_b = copy b
-  endings = (ending_of(() => dance(edit a, turn)), ending_of(() => dance(edit b, turn)))
+  endings = (ending_of(() => take_turn(edit a, turn)), ending_of(() => take_turn(edit b, turn)))
   prove endings.0 == endings.1
   if endings.0 is :refused(_) { return endings }
 
-  // These are the lines of `dance`, taken by each green in turn.
-  outcome = take_step(edit trial_a, turn.ribbon, turn.move) catch _ { return endings }
-  other = take_step(edit trial_b, turn.ribbon, turn.move) catch _ { return endings }
+  // These are the lines of `take_turn`, taken by each green in turn.
+  outcome = move_ribbons(edit trial_a, turn.ribbon, turn.move) catch _ { return endings }
+  other = move_ribbons(edit trial_b, turn.ribbon, turn.move) catch _ { return endings }
   prove trial_a.differs_only_in_words(trial_b, note) and outcome == other
   if outcome is :undone(fallen, loosened) {
     spec (a_was, b_was) = (trial_a.secrets, trial_b.secrets)
@@ -312,7 +312,7 @@ fn call_step_in_both(
       trial_b.announce("{caller} calls a figure.")
     }
 
-    _ = dance_in_both(edit trial_a, edit trial_b, note, turn)
+    _ = take_turn_in_both(edit trial_a, edit trial_b, note, turn)
   }
 
   prove still_agree(trial_a, trial_b, note)
