@@ -185,7 +185,7 @@ fn perform_all_but_step(
     :take_ribbon(wanted) => take_ribbon(edit green, visit, wanted)
     :drop_ribbon(named) => drop_ribbon(edit green, visit, named)
     :dance(move) => return Turn { ribbon: green.ribbon_of(visit), move, helpers: [name] }
-    :ask(request) => return ask(edit green, name, request, is_in_figure: false)
+    :ask(request) => return ask(edit green, name, request)
     :tuck(words) => tuck(edit green, green.ribbon_of(visit), words)
   }
 
@@ -278,25 +278,35 @@ fn tuck(edit green: Green, ribbon: Ribbon, words: Str) fails Refusal {
   )
 }
 
+fn ask(edit green: Green, asker: Text, request: Request) -> Turn? fails Refusal {
+  match response_to(green, asker, request) {
+    :own_step(turn) => turn
+    :villager_obliges(turn, asking) => {
+      green.announce("{asking} \"{villagers.assent(turn.ribbon, green.news_end())}\"")
+      turn
+    }
+    :up_to_player(asking) => {
+      green.announce(asking)
+      none
+    }
+  }
+}
+
+// What comes of asking for a step. `asking` is the request, as the green would hear it.
+type Response =
+  | own_step(Turn)
+  | villager_obliges(turn: Turn, asking: Text)
+  | up_to_player(asking: Text)
+
 // A villager always obliges. A player only hears the request, and makes up their own mind.
-fn ask(edit green: Green, asker: Text, request: Request, is_in_figure: Bool) -> Turn?
-    fails Refusal {
+fn response_to(green: Green, asker: Text, request: Request) -> Response fails Refusal {
   (ribbon, move) = (green.find_ribbon(request.dancer), request.move)
   step = step_meant_by(green, ribbon, move)
   passed = green.label(green.braid.ribbon_at(step.to()))
   asking = "{asker} asks {green.label(ribbon)} to go {step.pass.name} {passed}."
   match green.player_holding(ribbon) {
-    none => {
-      if not is_in_figure {
-        green.announce("{asking} \"{villagers.assent(ribbon, green.news_end())}\"")
-      }
-
-      Turn { ribbon, move, helpers: [asker, green.holder(ribbon)] }
-    }
-    some(player) if player.name == asker => Turn { ribbon, move, helpers: [asker] }
-    some(_) => {
-      green.announce(asking)
-      none
-    }
+    none => :villager_obliges(Turn { ribbon, move, helpers: [asker, green.holder(ribbon)] }, asking)
+    some(player) if player.name == asker => :own_step(Turn { ribbon, move, helpers: [asker] })
+    some(_) => :up_to_player(asking)
   }
 }

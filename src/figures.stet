@@ -115,7 +115,19 @@ fn call_step(edit green: Green, visit: VisitId, request: Request, is_first: Bool
     }
 
   caller = green.visitor(visit).name
-  turn = try ask(edit green, caller, request, is_in_figure: true)
+  turn = try ask_quietly(edit green, caller, request)
   if is_first { green.announce("{caller} calls a figure.") }
   take_turn(edit green, turn)
+}
+
+// This is `ask` without the exchange with a villager. The green has heard the figure called, and a
+// step that's then refused must have announced nothing.
+fn ask_quietly(edit green: Green, caller: Text, request: Request) -> Turn? fails Refusal {
+  match response_to(green, caller, request) {
+    :own_step(turn) | :villager_obliges(turn, _) => turn
+    :up_to_player(asking) => {
+      green.announce(asking)
+      none
+    }
+  }
 }

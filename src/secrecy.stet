@@ -303,8 +303,8 @@ fn call_step_in_both(
 
   // These are the lines of `call_step`, taken by each green in turn.
   caller = trial_a.visitor(visit).name
-  asked = ending_of(() => ask(edit trial_a, caller, request, is_in_figure: true))
-  other = ending_of(() => ask(edit trial_b, caller, request, is_in_figure: true))
+  asked = ending_of(() => ask_quietly(edit trial_a, caller, request))
+  other = ending_of(() => ask_quietly(edit trial_b, caller, request))
   prove asked == other and trial_a.differs_only_in_words(trial_b, note)
   if asked is :done(some(turn)) {
     if is_first {
