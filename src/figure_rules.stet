@@ -52,7 +52,7 @@ spec fn replay(green: Green, visit: VisitId, figure: [Request], now: MonotonicTi
 fn begun(green: Green, visit: VisitId, now: MonotonicTime) -> Run? {
   var awake = copy green
   awake.mark_active(visit, now)
-  Run { green: awake, progress: Progress {}, goes_on: true }
+  Run { green: awake, progress: :not_begun, goes_on: true }
 }
 
 fn advanced(run: Run, visit: VisitId, request: Request) -> Run? {

@@ -1,11 +1,21 @@
 // A figure is several steps that are called in one line, and taken in one change to the green.
 part of actions
 
-// How far a figure got. If it took no step, its first was only put to another player.
-pub data Progress {
-  taken: Int = 0,
-  has_just_freed: Bool = false,  // whether the last step taken made a note fall
-  refusal: Refusal? = none,
+// How far a figure has got.
+pub type Progress =
+  | not_begun
+  | refused(Refusal)  // Its first step was refused, and so the whole call is.
+  | only_asked        // Its first step was only put to another player.
+  | danced(Tally)
+
+pub data Tally {
+  taken: Int,
+  has_just_freed: Bool,      // whether the last step taken made a note fall
+  refusal: Refusal? = none,  // why the step after that wasn't taken
+}
+
+fn Progress.taken(self) -> Int {
+  if self is :danced(tally) { tally.taken } else { 0 }
 }
 
 // This fails only if the first step is refused. After that, the steps already taken have to stand.
@@ -22,8 +32,8 @@ pub fn call_figure(
 
   claim if succeeds {
     growth = green.braid.crossings.size - (old green).braid.crossings.size
-    result.taken <= figure.size
-      and (growth == -result.taken or (result.taken > 0 and growth == 2 - result.taken))
+    result.taken() <= figure.size
+      and (growth == -result.taken() or (result.taken() > 0 and growth == 2 - result.taken()))
   }
 
   // No step is taken with another player's ribbon.
@@ -54,7 +64,7 @@ pub fn call_figure(
   // With this, src/secrecy.stet can compare two runs of the loop.
   claim replay(old green, visit, figure, now) is some(run)
     and identical(run.green, green)
-    and if run.progress.taken == 0 and run.progress.refusal is some(refusal) {
+    and if run.progress is :refused(refusal) {
       fails refusal
     } else {
       succeeds and result == run.progress
@@ -62,13 +72,13 @@ pub fn call_figure(
 
   green.mark_active(visit, now)
   spec awake = green
-  var progress = Progress {}
+  var progress = Progress.not_begun
   for done, request in figure {
     invariant identical(green.visitors, awake.visitors)
     invariant green.is_as_sound_as(old green)
     invariant only_lost_freed_notes(green, old green)
     invariant every Braid.dance(_, _) returned outcome { outcome is :undone(_, _) }
-    invariant progress.taken == done
+    invariant progress.taken() == done
     invariant green.braid.crossings.size == awake.braid.crossings.size - done
     invariant replay(old green, visit, figure[..done], now) is some(run)
       and identical(run, Run { green, progress, goes_on: true })
@@ -79,20 +89,30 @@ pub fn call_figure(
     }
   }
 
-  if progress.taken == 0 and progress.refusal is some(refusal) { fail refusal }
+  if progress is :refused(refusal) { fail refusal }
   progress
 }
 
 // Tries a figure's next step, and returns whether the figure goes on.
 fn advance(edit green: Green, visit: VisitId, request: Request, edit progress: Progress) -> Bool {
-  outcome = call_step(edit green, visit, request, is_first: progress.taken == 0) catch refusal {
-    progress.refusal = refusal
+  is_first = progress is :not_begun
+  outcome = call_step(edit green, visit, request, is_first) catch refusal {
+    progress = if progress is :danced(tally) {
+      :danced(Tally { ..tally, refusal })
+    } else {
+      :refused(refusal)
+    }
+
     return false
   }
 
-  if outcome is none { return false }
-  progress.taken += 1
-  progress.has_just_freed = outcome is some(:undone(fallen, _)) and not fallen.is_empty()
+  if outcome is none {
+    if is_first { progress = :only_asked }
+    return false
+  }
+
+  has_just_freed = outcome is some(:undone(fallen, _)) and not fallen.is_empty()
+  progress = :danced(Tally { taken: progress.taken() + 1, has_just_freed })
   outcome is some(:undone(_, _))
 }
 

@@ -271,7 +271,14 @@ fn advance_in_both(edit a: Run, edit b: Run, note: NoteId, visit: VisitId, reque
 
   if a.goes_on and a.green.secrets.notes().has(note) {
     var trial_a = copy a.green, trial_b = copy b.green
-    _ = call_step_in_both(edit trial_a, edit trial_b, note, visit, request, a.progress.taken == 0)
+    _ = call_step_in_both(
+      edit trial_a,
+      edit trial_b,
+      note,
+      visit,
+      request,
+      a.progress is :not_begun,
+    )
   }
 
   if a.goes_on {

@@ -96,13 +96,14 @@ pub fn after_figure(
   progress: Progress,
   called: Int,
 ) -> Text {
-  if progress.taken == 0 { return "" }
+  // A figure that only asked another player is just that `ask`, which has no reply.
+  :danced(tally) = progress else return ""
 
   // A picture would push the reading out of view.
-  var text: Text = if progress.has_just_freed { "" } else { look(green, visit, 1, traced) }
-  if progress.refusal is some(refusal) { text.add("{refusal.message()}\n") }
-  if progress.taken < called {
-    text.add("The figure stopped after {progress.taken} of {called} steps.\n")
+  var text: Text = if tally.has_just_freed { "" } else { look(green, visit, 1, traced) }
+  if tally.refusal is some(refusal) { text.add("{refusal.message()}\n") }
+  if tally.taken < called {
+    text.add("The figure stopped after {tally.taken} of {called} steps.\n")
   }
 
   text
