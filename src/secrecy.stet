@@ -211,19 +211,40 @@ fn take_turn_in_both(
   other = move_ribbons(edit trial_b, turn.ribbon, turn.move) catch _ { return endings }
   prove trial_a.differs_only_in_words(trial_b, note) and outcome == other
   if outcome is :undone(fallen, loosened) {
-    spec (a_was, b_was) = (trial_a.secrets, trial_b.secrets)
-    trial_a.secrets.credit_all(loosened, turn.helpers)
-    trial_b.secrets.credit_all(loosened, turn.helpers)
-    proof secrets.credits_agree(
-      a_was, b_was, trial_a.secrets, trial_b.secrets, note, loosened, turn.helpers,
-    )
-    if fallen.get(0) is some(each) { fall_in_both(edit trial_a, edit trial_b, note, each) }
-    if fallen.get(1) is some(each) { fall_in_both(edit trial_a, edit trial_b, note, each) }
+    credit_and_read_in_both(edit trial_a, edit trial_b, note, fallen, loosened, turn.helpers)
   }
 
   prove identical(trial_a, a)
   prove identical(trial_b, b)
   endings
+}
+
+fn credit_and_read_in_both(
+  edit a: Green,
+  edit b: Green,
+  note: NoteId,
+  fallen: [NoteId],
+  loosened: [NoteId],
+  helpers: [Text],
+) {
+  proved require a.differs_only_in_words(b, note)
+  claim still_agree(a, b, note)
+
+  var trial_a = copy a, trial_b = copy b
+  credit_and_read(edit a, fallen, loosened, helpers)
+  credit_and_read(edit b, fallen, loosened, helpers)
+
+  // These are the lines of `credit_and_read`, taken by each green in turn.
+  spec (a_was, b_was) = (trial_a.secrets, trial_b.secrets)
+  trial_a.secrets.credit_all(loosened, helpers)
+  trial_b.secrets.credit_all(loosened, helpers)
+  proof secrets.credits_agree(
+    a_was, b_was, trial_a.secrets, trial_b.secrets, note, loosened, helpers,
+  )
+  if fallen.get(0) is some(each) { fall_in_both(edit trial_a, edit trial_b, note, each) }
+  if fallen.get(1) is some(each) { fall_in_both(edit trial_a, edit trial_b, note, each) }
+  prove identical(trial_a, a)
+  prove identical(trial_b, b)
 }
 
 fn replay_in_both(

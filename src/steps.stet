@@ -19,11 +19,7 @@ fn take_turn(edit green: Green, turn: Turn) -> Outcome fails Refusal {
 
   outcome = move_ribbons(edit green, turn.ribbon, turn.move)
   if outcome is :undone(fallen, loosened) {
-    green.secrets.credit_all(loosened, turn.helpers)
-
-    // A crossing lies on at most two notes. src/secrecy.stet couldn't compare two runs of a loop.
-    if fallen.get(0) is some(note) { flutter_down(edit green, note) }
-    if fallen.get(1) is some(note) { flutter_down(edit green, note) }
+    credit_and_read(edit green, fallen, loosened, turn.helpers)
   }
 
   prove if (old green).notes_match() { green.notes_match() }
@@ -41,6 +37,14 @@ fn take_turn(edit green: Green, turn: Turn) -> Outcome fails Refusal {
 
   proof if (old green).notes_match() { thumbs_stay_put(old green, green) }
   outcome
+}
+
+fn credit_and_read(edit green: Green, fallen: [NoteId], loosened: [NoteId], helpers: [Text]) {
+  green.secrets.credit_all(loosened, helpers)
+
+  // A crossing lies on at most two notes. src/secrecy.stet couldn't compare two runs of a loop.
+  if fallen.get(0) is some(note) { flutter_down(edit green, note) }
+  if fallen.get(1) is some(note) { flutter_down(edit green, note) }
 }
 
 // Changes the braid and tells the green, and leaves the secrets alone.
