@@ -5,19 +5,65 @@
 //       A     |      is drawn half at each edge.
 //      / \    |      A > is the corner of a note, which the margin numbers.
 //     B   A   C      A * after the top letter marks a crossing that pins the traced note.
-part picture_rules
+part margin, picture_rules
 
 import ./braid {
   Braid, copies, Crossing, involves, is_loose, is_pin, note_under, NoteId, origin, origins_differ,
   swapped, undoes,
 }
-import ./margin { Strip }
+import ./green { Green, VisitId }
 import ./ring { Place, Ribbon, ribbon_count, Step }
 
 const rows_per_page = 5
-const width = 4 * ribbon_count
 
-pub fn column_of(place: Place) -> Int { 4 * place + 2 }
+// A line has the ribbons, a space and then the margin. The ribbons' last two columns are for a
+// crossing behind the pole, and its mark.
+const ribbons_width = 4 * ribbon_count + 2
+const margin_column = ribbons_width + 1
+const page_width = 79
+const margin_width = page_width - margin_column
+
+fn column_of(place: Place) -> Int { 4 * place + 2 }
+
+// ## A page
+
+// Puts a whole page together: its heading, the ribbons, what's below them and the margin. Page 1 is
+// at the dancers' hands, and later pages are further up the pole.
+pub fn page_text(green: Green, visit: VisitId, page: Int, is_top: Bool, traced: NoteId?) -> Text {
+  heading: Text = if is_top {
+    "  *~*~*~*~ the  garland ~*~*~*~"
+  } else {
+    "  . . . `look {page + 1}` for more . . ."
+  }
+
+  below: List<Text> = if page == 1 {
+    name_lines(green, visit)
+  } else {
+    ["  . . . `look {page - 1}` is below . . ."]
+  }
+
+  strips = draw(green.braid, page, traced) + below.map(drawing => Strip { drawing })
+  "{heading}\n{with_margin(strips).join("\n")}\n"
+}
+
+// Names each dancer below their ribbon. The names take turns on two lines, and one drops lower if
+// a long name is in its way, so that each is whole and begins in its ribbon's column.
+fn name_lines(green: Green, visit: VisitId) -> List<Text> {
+  var lines: List<Text> = ["", ""]
+  for place in 0..ribbon_count {
+    ribbon = green.braid.ribbon_at(place)
+    name: Text = if green.visitor(visit).ribbon == ribbon { "YOU" } else { green.holder(ribbon) }
+    column = column_of(place)
+    var at = place % 2
+    while at < lines.size and lines[at].size >= column { at += 1 }
+    if at == lines.size { lines.push("") }
+    lines[at] = lines[at].pad_end(column) + name
+  }
+
+  lines
+}
+
+// ## The ribbons
 
 // Crossings that are drawn side by side. No two of them share a place.
 type Row = List<Crossing>
@@ -63,8 +109,8 @@ pub fn page_count(braid: Braid) -> Int {
   max(layout_of(braid).rows.size.ceil_div(rows_per_page), 1)
 }
 
-// Page 1 is at the dancers' hands, and later pages are further up the pole.
-pub fn draw(braid: Braid, page: Int, traced: NoteId? = none) -> List<Strip> {
+// Returns the lines of a page that show ribbons, each with the captions for its corners.
+fn draw(braid: Braid, page: Int, traced: NoteId? = none) -> List<Strip> {
   require 1 <= page <= page_count(braid)
 
   // Each crossing whose row is on this page is drawn there, and no other is.
@@ -87,7 +133,7 @@ pub fn draw(braid: Braid, page: Int, traced: NoteId? = none) -> List<Strip> {
   claim if page == 1 { shows_hands(result[result.size - 1].drawing, braid) }
 
   // Every drawing ends before the margin, and every caption fits in it.
-  claim every strip in result { strip.drawing.size < 35 and margin.are_short(strip.captions) }
+  claim every strip in result { strip.drawing.size < 35 and are_short(strip.captions) }
 
   Layout { rows, levels } = layout_of(braid)
   pins: List<Size> = if traced is some(note) { braid.pins_of(note) } else { [] }
@@ -107,7 +153,7 @@ pub fn draw(braid: Braid, page: Int, traced: NoteId? = none) -> List<Strip> {
   lines.push(letters(order, _ => true, place => if page == 1 { braid.held[place] } else { none }))
   for at in first..end {
     invariant is_order_below(order, braid.crossings, rows, at)
-    invariant every strip in lines { strip.drawing.size < 35 and margin.are_short(strip.captions) }
+    invariant every strip in lines { strip.drawing.size < 35 and are_short(strip.captions) }
     invariant lines.size == 4 * (at - first) + 1
     invariant if page == 1 { shows_hands(lines[0].drawing, braid) }
 
@@ -167,7 +213,7 @@ fn letters(order: [Ribbon], is_named: fn(Place) -> Bool, note_at: fn(Place) -> N
       and (cell(result.drawing, 4 * place + 3) == '>') == (note_at(place) is not none)
   }
 
-  claim result.drawing.size < 35 and margin.are_short(result.captions)
+  claim result.drawing.size < 35 and are_short(result.captions)
 
   var line = Line {}, captions = List<Text>()
   for place, ribbon in order {
@@ -256,8 +302,7 @@ fn straight_ribbons(row: Row) -> Line {
   line
 }
 
-// The last two cells are for a crossing behind the pole, and its mark.
-type Line { cells: [u8; width + 2] = [' '; width + 2] }
+type Line { cells: [u8; ribbons_width] = [' '; ribbons_width] }
 
 fn Line.text(self) -> Text {
   proved require @is_plain()

@@ -7,7 +7,7 @@ fn braid_of(steps: [Step]) -> Braid {
 }
 
 fn page_of(braid: Braid, page: Int, traced: NoteId? = none) -> List<Text> {
-  margin.lay_out(draw(braid, page, traced))
+  with_margin(draw(braid, page, traced))
 }
 
 test "the letter where two ribbons meet is the one on top, behind the pole too" {

@@ -236,6 +236,15 @@ spec fn shows_pins(line: [u8], braid: Braid, height: Int, traced: NoteId?) -> Bo
   }
 }
 
+// ## The margin
+
+// Whether each caption would fit in a margin of its own, with a comma.
+spec fn are_short(captions: [Text]) -> Bool { captions.all(caption => 35 + caption.size + 1 <= 79) }
+
+spec fn keeps(line: [u8], drawing: [u8]) -> Bool {
+  drawing.is_prefix_of(line) and every at in drawing.size..min(35, line.size) { line[at] == ' ' }
+}
+
 // ## Steps of the proof
 
 // The ribbon that's at a place just below a row, found by following it up from the dancers.

@@ -3,7 +3,6 @@ import ./actions { Progress }
 import ./braid { NoteId }
 import ./commands { View }
 import ./green { Green, VisitId }
-import ./margin { Strip }
 import ./names
 import ./picture
 import ./refusal { Refusal }
@@ -169,38 +168,8 @@ fn look(green: Green, visit: VisitId, page: Int, traced: NoteId?) -> Text {
 
   // A number is never given out again, so a trace ends for good when its note falls.
   unread = green.secrets.notes().first_where(note => note == traced)
-  above: Text = if page == pages {
-    "  *~*~*~*~ the  garland ~*~*~*~"
-  } else {
-    "  . . . `look {page + 1}` for more . . ."
-  }
-
-  below: List<Text> = if page == 1 {
-    dancers(green, visit)
-  } else {
-    ["  . . . `look {page - 1}` is below . . ."]
-  }
-
-  strips = picture.draw(green.braid, page, unread) + below.map(drawing => Strip { drawing })
-  depth: Text = if unread is some(note) { note_line(green, note) } else { "" }
-  "{above}\n{margin.lay_out(strips).join("\n")}\n{depth}"
-}
-
-// Names each dancer below their ribbon. The names take turns on two lines, and one drops lower if
-// a long name is in its way, so that each is whole and begins in its ribbon's column.
-fn dancers(green: Green, visit: VisitId) -> List<Text> {
-  var lines: List<Text> = ["", ""]
-  for place in 0..ribbon_count {
-    ribbon = green.braid.ribbon_at(place)
-    name: Text = if green.visitor(visit).ribbon == ribbon { "YOU" } else { green.holder(ribbon) }
-    column = picture.column_of(place)
-    var row = place % 2
-    while row < lines.size and lines[row].size >= column { row += 1 }
-    if row == lines.size { lines.push("") }
-    lines[row] = lines[row].pad_end(column) + name
-  }
-
-  lines
+  seen = picture.page_text(green, visit, page, is_top: page == pages, traced: unread)
+  if unread is some(note) { seen + note_line(green, note) } else { seen }
 }
 
 fn who(green: Green) -> Text {

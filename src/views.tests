@@ -32,7 +32,8 @@ test "the name that begins under each ribbon is the one that finds it, and there
   var green = green_with(tails)
   _ = green.braid.dance(ring.Step { from: crossed, pass: :over, toward: :right })
 
-  below = look(green, watcher, 1, none).lines()[1 + picture.draw(green.braid, 1).size..]
+  // The names come after the heading, and the five lines that draw one crossing.
+  below = look(green, watcher, 1, none).lines()[1 + 5..]
   expect below.join(" ").words().count() == 8 and not below.has("")
   for place in 0..8 {
     [name] = below.filter_map(line => word_at(line, 4 * place + 2)) else panic("not one name")
