@@ -114,7 +114,7 @@ fn notes(green: Green) -> Text {
     or result == green.secrets.notes().map(note => note_line(green, note)).join("")
 
   lines = green.secrets.notes().map(note => note_line(green, note))
-  if lines.is_empty() { "The pole has no secrets. You could `tuck` one.\n" } else { lines.join("") }
+  listing(lines, [], "The pole has no secrets. You could `tuck` one.\n")
 }
 
 pub fn note_line(green: Green, note: NoteId) -> Text {
@@ -141,19 +141,19 @@ spec fn pins_in_words(pins: Int) -> [u8] {
 }
 
 fn gossip(green: Green) -> Text {
-  readings = green.secrets.readings(max_gossip)
-  if readings.is_empty() { "No note has fallen yet.\n" } else { "{readings.join("\n\n")}\n" }
+  listing([], green.secrets.readings(max_gossip), "No note has fallen yet.\n")
 }
 
 fn find(green: Green, word: Str) -> Text {
   // If an unread note's words counted, anyone could test guesses at its secret.
   lines = green.secrets.notes_by(word).map(note => note_line(green, note))
-  findings(lines, search.fitting(green.secrets.readings(), word))
+  listing(lines, search.fitting(green.secrets.readings(), word), "No note fits that.\n")
 }
 
-fn findings(lines: [Text], readings: [Text]) -> Text {
+// The lines of unread notes come first, and then the readings, each set off by an empty line.
+fn listing(lines: [Text], readings: [Text], if_empty: Str) -> Text {
   if readings.is_empty() {
-    return if lines.is_empty() { "No note fits that.\n" } else { lines.join("") }
+    return if lines.is_empty() { if_empty } else { lines.join("") }
   }
 
   gap = if lines.is_empty() { "" } else { "\n" }
