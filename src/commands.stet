@@ -78,17 +78,21 @@ fn parse_trace(text: Str) -> View fails Refusal {
   :trace(NoteId(digits.to_int() else fail Refusal.no_such_note(digits)))
 }
 
-// Returns none if any ribbon will do.
+// One word names the ribbon, with any filler around it. Returns none if any ribbon will do.
 fn parse_ribbon(text: Str, example: Str) -> Ribbon? fails Refusal {
   lower = text.lower_ascii()
   words = lower.words().list()
-  match words.filter(word => word != "the" and word != "ribbon") {
-    [] => none
-    ["a"] if lower.ends_with("ribbon") and not words.join(" ").contains("the a") => none
-    [word] if ring.ribbon_called(word) is some(ribbon) => ribbon
-    else => fail Refusal.usage(example)
-  }
+  at = words.find_where(word => not is_filler(word)) else return none
+  (before, name, after) = (words[..at], words[at], words[at + 1..])
+  if not after.all(is_filler) { fail Refusal.usage(example) }
+
+  // In "a ribbon", `a` means any. By itself, or in "the a ribbon", it's the amber ribbon's letter.
+  means_any = name == "a" and after.last() == "ribbon" and before.last() != "the"
+  if means_any { return none }
+  ring.ribbon_called(name) else fail Refusal.usage(example)
 }
+
+fn is_filler(word: Str) -> Bool { word == "the" or word == "ribbon" }
 
 fn parse_figure(text: Str) -> List<Request>? {
   var figure = List<Request>()
