@@ -34,6 +34,23 @@ test "a lone visitor can unpick the villagers' secrets, and finds new ones on an
   })
 }
 
+test "a first visit goes as in README.md" {
+  heard = """
+    Ann calls a figure.
+    Cicely (C) goes left, over Barnaby (B). A crossing comes undone, and paper rustles.
+    Barnaby (B) goes left, over Cicely (C). A crossing comes undone, and paper rustles.
+    *** A note flutters down! The fiddler stops, and reads it to the green.
+    *** Barnaby's note #3 reads:
+    ***   "I have never been to sea. I was once sick on the ferry."
+    *** Freed by Ann, Cicely and Barnaby.
+
+    """
+  with_rumors(() => {
+    expect send("Ann", "Ann").contains("  D   A   B>  C   |   |   H   G    #3 under B\n")
+    expect send("Ann", "call C over B, B over C") == heard
+  })
+}
+
 test "the villagers chatter when the green is quiet" {
   with_server(() => {
     join(["Ann"])
