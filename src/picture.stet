@@ -152,9 +152,12 @@ fn draw(braid: Braid, page: Int, traced: NoteId? = none) -> List<Strip> {
   var lines = List<Strip>()
   lines.push(letters(order, _ => true, place => if page == 1 { braid.held[place] } else { none }))
   for at in first..end {
+    // `order` has the ribbons as they hang just below this row.
     invariant is_order_below(order, braid.crossings, rows, at)
     invariant every strip in lines { strip.drawing.size < 35 and are_short(strip.captions) }
     invariant lines.size == 4 * (at - first) + 1
+
+    // The line at the dancers' hands stays as it was drawn.
     invariant if page == 1 { shows_hands(lines[0].drawing, braid) }
 
     // The head of one row is the foot of the next, so it already names that row's ribbons.

@@ -176,8 +176,6 @@ fn all_but_step_in_both(
   if ending is :refused(_) { return (ending, other) }
   prove if action is :say(_) | :take_ribbon(_) | :dance(_) { a.differs_only_in_words(b, note) }
   prove if action is :ask(_) { a.differs_only_in_words(b, note) }
-  prove if action is :tuck(_) { a.secrets.differs_only_in_words(b.secrets, note) }
-  prove if action is :tuck(_) { a.differs_only_in_words(b, note) }
   prove if action is :drop_ribbon(_) {
     identical(a.braid, b.braid) and identical(a.visitors, b.visitors)
   }
